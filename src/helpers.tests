@@ -1,9 +1,32 @@
 // What the tests of several modules share.
 import arrays
+import ./piece { Note, Piece }
 import ./tune { Height, Step, Tune, Units }
 
 pub fn sample_tune() -> Tune {
   heights: [Height; 8] = [0, 4, 5, 4, 3, 2, 3, 1]
   units: [Units; 8] = [2, 3, 1, 1, 1, 2, 2, 4]
   Tune { steps: arrays.filled_by(at => Step { height: heights[at], units: units[at] }) }
+}
+
+// Returns alto notes that follow one another from `start`.
+pub fn melody(start: Int, pitches: [Int], lengths: [Int]) -> List<Note> {
+  var notes = List<Note>(), tick = start
+  for at, pitch in pitches {
+    notes.push(Note { voice: :alto, pitch, start: tick, length: lengths[at] })
+    tick += lengths[at]
+  }
+
+  notes
+}
+
+// The sample tune, upright and as written.
+pub fn plain_statement(start: Int) -> List<Note> {
+  melody(start, [10, 14, 15, 14, 13, 12, 13, 11], [8, 12, 4, 4, 4, 8, 8, 16])
+}
+
+pub fn piece_of(notes: [Note]) -> Piece {
+  var piece = Piece.new()
+  for note in notes { expect piece.add(note) }
+  piece
 }

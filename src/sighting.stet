@@ -1,0 +1,138 @@
+// Recognizing the tune in a piece.
+import ./piece { Note, Piece, Pitch }
+import ./tune { Form, Position, Tune, note_count, total_units }
+
+pub data Sighting { form: Form, notes: List<Note> } where notes.size == note_count
+
+pub fn Sighting.first(self) -> Note { @notes[0] }
+pub fn Sighting.last(self) -> Note { @notes[note_count - 1] }
+
+// The number of ticks that it lasts.
+pub fn Sighting.span(self) -> Int { @last().end() - @first().start }
+
+// The rule of the game. The notes follow one another, their intervals are the tune's in this form,
+// and their lengths are in proportion to the tune's. Their voices don't matter.
+pub spec fn plays(notes: [Note], tune: Tune, form: Form) -> Bool {
+  notes.size == note_count and every at in 1..note_count {
+    notes[at].start == notes[at - 1].start + notes[at - 1].length
+      and notes[at].pitch - notes[0].pitch == tune.step(form, at).height - tune.step(form, 0).height
+      and notes[at].length * tune.step(form, 0).units == notes[0].length * tune.step(form, at).units
+  }
+}
+
+pub spec fn is_sighting(notes: [Note], piece: Piece, tune: Tune, form: Form) -> Bool {
+  plays(notes, tune, form) and every note in notes { piece.has(note) }
+}
+
+// Returns whether the note has the pitch and the length that this position calls for, in a passage
+// that begins with `first`.
+fn fits(note: Note, position: Position, first: Note, tune: Tune, form: Form) -> Bool {
+  opening = tune.step(form, 0)
+  step = tune.step(form, position)
+  note.pitch - first.pitch == step.height - opening.height
+    and note.length * opening.units == first.length * step.units
+}
+
+// Returns the note that starts at `start` and fits this position, if the piece has one.
+fn next_note(
+  piece: Piece,
+  tune: Tune,
+  form: Form,
+  first: Note,
+  position: Position,
+  start: Int,
+) -> Note? {
+  claim every note: Note {
+    (result == note)
+      == (piece.has(note) and note.start == start and fits(note, position, first, tune, form))
+  }
+
+  pitch = try Pitch.of(first.pitch + tune.step(form, position).height - tune.step(form, 0).height)
+  note = try piece.note_at(pitch, start)
+  if note.start == start and fits(note, position, first, tune, form) { note } else { none }
+}
+
+// Follows the tune from `first` for as long as the piece plays it, and returns the notes so far.
+fn follow(piece: Piece, tune: Tune, form: Form, first: Note) -> List<Note> {
+  claim 1 <= result.size <= note_count and result[0] == first
+  claim if result.size == note_count and piece.has(first) { is_sighting(result, piece, tune, form) }
+  claim every passage: List<Note> {
+    if is_sighting(passage, piece, tune, form) and passage[0] == first { result == passage }
+  }
+
+  var notes: List<Note> = [first]
+  for position in 1..note_count {
+    invariant notes.size == position
+    invariant every passage: List<Note> {
+      if is_sighting(passage, piece, tune, form) and passage[0] == first {
+        every at in 0..position { notes[at] == passage[at] }
+      }
+    }
+
+    next = next_note(piece, tune, form, first, position, notes[position - 1].end())
+    prove every passage: List<Note> {
+      if is_sighting(passage, piece, tune, form) and passage[0] == first {
+        next == passage[position]
+      }
+    }
+
+    notes.push(next else break)
+  }
+
+  notes
+}
+
+// Returns the only form that could begin and end with these notes.
+fn form_for_ends(tune: Tune, first: Note, last: Note) -> Form? {
+  claim every form: Form {
+    if fits(last, 7, first, tune, form) { result == form }
+  }
+
+  Form.all.first_where(form => fits(last, note_count - 1, first, tune, form))
+}
+
+// Returns the sighting that begins and ends with these notes of the piece.
+pub fn between(piece: Piece, tune: Tune, first: Note, last: Note) -> Sighting? {
+  require piece.has(first)
+
+  // Nothing else counts.
+  claim if result is some(found) {
+    is_sighting(found.notes, piece, tune, found.form)
+      and found.notes[0] == first
+      and found.notes[7] == last
+  }
+
+  // Every true sighting counts, under its own form.
+  claim every form: Form, notes: List<Note> {
+    if is_sighting(notes, piece, tune, form) and notes[0] == first and notes[7] == last {
+      result is some(found) and found.notes == notes and found.form == form
+    }
+  }
+
+  form = try form_for_ends(tune, first, last)
+  notes = follow(piece, tune, form, first)
+  if notes.size == note_count and notes[7] == last { Sighting { form, notes } } else { none }
+}
+
+// If the two ends suit the tune but a note between them doesn't, returns that note's position.
+pub fn near_miss(piece: Piece, tune: Tune, first: Note, last: Note) -> Position? {
+  form = try form_for_ends(tune, first, last)
+  span = last.end() - first.start
+  if span * tune.step(form, 0).units != first.length * total_units { return none }
+  Position.of(follow(piece, tune, form, first).size)
+}
+
+// Returns every sighting in the piece, planted or not, in order of time.
+pub fn all(piece: Piece, tune: Tune) -> List<Sighting> {
+  claim every found in result { is_sighting(found.notes, piece, tune, found.form) }
+
+  var sightings = List<Sighting>()
+  for first in piece.notes().sorted_by(note => note.start) {
+    for form in Form.all {
+      notes = follow(piece, tune, form, first)
+      if notes.size == note_count { sightings.push(Sighting { form, notes }) }
+    }
+  }
+
+  sightings
+}
