@@ -15,11 +15,11 @@ pub type Position = Int where 0 <= it < note_count
 
 pub data Step { height: Height, units: Units }
 
-pub table Form         | is_upside_down: Bool | is_backward: Bool | title: Str {
-  upright              | false                | false             | "upright"
-  upside_down          | true                 | false             | "upside down"
-  backward             | false                | true              | "backward"
-  upside_down_backward | true                 | true              | "upside down and backward"
+pub table Form         | is_upside_down: Bool | is_backward: Bool {
+  upright              | false                | false
+  upside_down          | true                 | false
+  backward             | false                | true
+  upside_down_backward | true                 | true
 }
 
 // The two ends differ in pitch and in length, so no passage is in two forms at once, and a
