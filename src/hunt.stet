@@ -1,0 +1,68 @@
+// The player's claims, and her score.
+import ./disguise
+import ./piece { Note, Piece }
+import ./sighting { Sighting, is_sighting }
+import ./tune { Form, Position, Tune }
+
+pub type Verdict =
+  | found(Sighting)
+  | already_found(Sighting)
+  | near_miss(Position)  // The ends suit the tune, but the note at this position doesn't.
+  | not_the_tune
+
+pub type Hunt {
+  pub readonly piece: Piece,
+  pub readonly tune: Tune,
+  pub readonly finds: List<Sighting> = [],  // in the order that she found them
+}
+  claim every find in @finds { is_sighting(find.notes, @piece, @tune, find.form) }
+
+  // No sighting scores twice.
+  claim every later in 0..@finds.size {
+    every earlier in 0..later { @finds[earlier].notes != @finds[later].notes }
+  }
+
+pub fn Hunt.new(take piece: Piece, tune: Tune) -> Hunt { Hunt { piece, tune } }
+
+pub fn Hunt.score(self) -> Int { @finds.sum(find => disguise.points(find)) }
+
+pub fn Hunt.has_found(self, notes: [Note]) -> Bool { @finds.any(find => find.notes == notes) }
+
+pub fn Hunt.find_with(self, note: Note) -> Sighting? {
+  @finds.last_where(find => find.notes.has(note))
+}
+
+pub spec fn has_ends(notes: [Note], a: Note, b: Note) -> Bool {
+  notes.size == 8 and ((notes[0] == a and notes[7] == b) or (notes[0] == b and notes[7] == a))
+}
+
+// Judges the passage between two marked notes, which may be given in either order.
+pub fn Hunt.judge(edit self, a: Note, b: Note) -> Verdict {
+  require @piece.has(a), @piece.has(b)
+
+  claim @piece == old @piece and @tune == old @tune
+
+  // Only a new find changes anything, and no find is ever lost.
+  claim if result is :found(find) {
+    @finds == old @finds + [find] and has_ends(find.notes, a, b)
+  } else {
+    @finds == old @finds
+  }
+
+  // A true sighting is always among the finds afterward.
+  claim every form: Form, notes: List<Note> {
+    if is_sighting(notes, @piece, @tune, form) and has_ends(notes, a, b) {
+      @finds.any(find => find.notes == notes)
+    }
+  }
+
+  (first, last) = if a.start <= b.start { (a, b) } else { (b, a) }
+  find = sighting.between(@piece, @tune, first, last) else {
+    wrong = sighting.near_miss(@piece, @tune, first, last) else return :not_the_tune
+    return :near_miss(wrong)
+  }
+
+  if @has_found(find.notes) { return :already_found(find) }
+  @finds.push(find)
+  :found(find)
+}
