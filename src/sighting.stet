@@ -136,3 +136,23 @@ pub fn all(piece: Piece, tune: Tune) -> List<Sighting> {
 
   sightings
 }
+
+// Each note takes at least a sixteenth of a sighting's time.
+pub proof fn no_note_is_tiny(found: Sighting, tune: Tune, at: Position) {
+  require plays(found.notes, tune, found.form)
+  claim 0 < found.span() <= total_units * found.notes[at].length
+
+  spec notes = found.notes
+  spec opening = tune.step(found.form, 0).units
+  prove found.span()
+    == notes[0].length
+      + notes[1].length
+      + notes[2].length
+      + notes[3].length
+      + notes[4].length
+      + notes[5].length
+      + notes[6].length
+      + notes[7].length
+  prove found.span() * opening == total_units * notes[0].length by { cases found.form }
+  prove notes[at].length * opening >= notes[0].length
+}

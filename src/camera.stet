@@ -1,0 +1,58 @@
+// Which part of the piece is on the screen, and at what zoom.
+import ./piece { total_ticks }
+
+// From the closest to the farthest, at which the whole piece takes 64 columns.
+pub table Zoom  | ticks_per_column: Int {
+  thirty_second | 1
+  sixteenth     | 2
+  eighth        | 4
+  quarter       | 8
+  half          | 16
+  bar           | 32
+  two_bars      | 64
+  four_bars     | 128
+}
+
+pub fn Zoom.closer(self) -> Zoom? { Zoom.all.get(Int(self) - 1) }
+pub fn Zoom.farther(self) -> Zoom? { Zoom.all.get(Int(self) + 1) }
+
+// Any sighting fits in this many columns with its notes distinct.
+pub const min_columns = 64
+pub type Columns = Int where it >= min_columns
+
+// `left` is the number of columns of the piece that are off the screen to the left.
+pub data Camera { zoom: Zoom, left: Size, columns: Columns }
+
+// The result may be off the screen on either side.
+pub fn Camera.column_of(self, tick: Size) -> Int { tick / @zoom.ticks_per_column - @left }
+
+// Returns the first tick in this column of the screen.
+pub fn Camera.tick_at(self, column: Int) -> Int { (@left + column) * @zoom.ticks_per_column }
+
+// Returns a camera that has this tick in this column, or as near as the ends of the piece allow.
+pub fn placing(tick: Size, column: Int, zoom: Zoom, columns: Columns) -> Camera {
+  max_left = max(total_ticks / zoom.ticks_per_column - columns, 0)
+  Camera { zoom, left: (tick / zoom.ticks_per_column - column).clamp(0, max_left), columns }
+}
+
+// Scrolls no more than it takes to show this tick, with some room on either side.
+pub fn Camera.following(self, tick: Size) -> Camera {
+  claim if tick < total_ticks { 0 <= result.column_of(tick) < result.columns }
+
+  margin = @columns / 6
+  placing(tick, @column_of(tick).clamp(margin, @columns - 1 - margin), @zoom, @columns)
+}
+
+// Returns the closest view of `from..to`, with that in the middle.
+pub fn framing(from: Size, to: Size, columns: Columns) -> Camera {
+  require from < to <= total_ticks
+  claim result.columns == columns
+    and 0 <= result.column_of(from)
+    and result.column_of(to) <= columns
+  claim result.zoom.ticks_per_column == 1 or to - from > 32 * result.zoom.ticks_per_column
+
+  zoom = Zoom.all.first_where(zoom => to - from <= min_columns * zoom.ticks_per_column)
+    else panic("the whole piece fits at the farthest zoom")
+  width = to / zoom.ticks_per_column - from / zoom.ticks_per_column
+  placing(from, (columns - width) / 2, zoom, columns)
+}

@@ -1,0 +1,77 @@
+// The piano roll: what can be seen of the piece at each pitch, in each column of the screen.
+import ./camera { Camera, Columns, framing }
+import ./piece { Note, Piece, Pitch }
+import ./sighting { Sighting, is_sighting }
+import ./tune { Tune }
+
+pub type Cell =
+  | empty
+  | haze(Note)  // a note that's too short to make out at this zoom
+  | bar(Note)
+  | seam(Note)  // a bar's last column, where it would otherwise run into the next bar
+
+pub fn is_legible(note: Note, camera: Camera) -> Bool {
+  note.length >= camera.zoom.ticks_per_column
+}
+
+// A column belongs to the note that sounds at its last tick, so two bars never compete for one.
+fn bar_at(piece: Piece, camera: Camera, pitch: Pitch, column: Int) -> Note? {
+  note = try piece.note_at(pitch, camera.tick_at(column + 1) - 1)
+  if is_legible(note, camera) { note } else { none }
+}
+
+pub fn cell(piece: Piece, camera: Camera, pitch: Pitch, column: Int) -> Cell {
+  if bar_at(piece, camera, pitch, column) is some(note) {
+    runs_on = bar_at(piece, camera, pitch, column + 1) is some(next) and next != note
+    return if runs_on { :seam(note) } else { :bar(note) }
+  }
+
+  (from, to) = (camera.tick_at(column), camera.tick_at(column + 1))
+  faint = piece.lanes[pitch].first_where(note => {
+    not is_legible(note, camera) and note.sounds_during(from, to)
+  })
+
+  if faint is some(note) { :haze(note) } else { :empty }
+}
+
+pub fn best_view(found: Sighting, columns: Columns) -> Camera {
+  framing(found.first().start, found.last().end(), columns)
+}
+
+// In its best view, each note of any sighting is wholly on the screen. It's a solid bar from its
+// first column on, apart from a seam that it may have in its last, which is never also its first.
+pub proof fn is_seen_whole(
+  found: Sighting,
+  piece: Piece,
+  tune: Tune,
+  columns: Columns,
+  at: Int,
+  column: Int,
+) {
+  require is_sighting(found.notes, piece, tune, found.form), 0 <= at < 8
+
+  spec view = best_view(found, columns)
+  spec note = found.notes[at]
+  spec from = view.column_of(note.start)
+  spec to = view.column_of(note.end())
+  claim 0 <= from and from + 2 <= to and to <= columns
+  claim if from <= column < to - 1 { cell(piece, view, note.pitch, column) == :bar(note) }
+  claim if column == to - 1 {
+    cell(piece, view, note.pitch, column) == :bar(note)
+      or cell(piece, view, note.pitch, column) == :seam(note)
+  }
+
+  sighting.no_note_is_tiny(found, tune, at)
+  prove note.length >= 2 * view.zoom.ticks_per_column
+  prove from + 2 <= to by { cases view.zoom }
+}
+
+// At any zoom, a solid bar never runs straight into another note's.
+pub proof fn bars_are_distinct(piece: Piece, camera: Camera, pitch: Pitch, column: Int) {
+  claim if cell(piece, camera, pitch, column) is :bar(note) {
+    match cell(piece, camera, pitch, column + 1) {
+      :bar(next) | :seam(next) => next == note
+      :haze(_) | :empty => true
+    }
+  }
+}
