@@ -81,7 +81,7 @@ fn place(edit piece: Piece, note: Note) {
 // Fills the time in which the voice has no part in a statement.
 fn fill_voice(edit piece: Piece, voice: Voice, statements: [List<Note>], edit rng: Rng) {
   paces = paces_by_bar(voice, statements, edit rng)
-  fixed = piece.notes().filter(note => note.voice == voice).sorted_by(note => note.start)
+  fixed = piece.line(voice)
   var tick = entry_bar(voice) * ticks_per_bar, previous = register(voice).0 + 3
   while tick < total_ticks {
     next_fixed = fixed.first_where(note => note.end() > tick)

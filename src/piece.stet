@@ -69,3 +69,8 @@ pub fn Piece.note_at(self, pitch: Pitch, tick: Int) -> Note? {
 }
 
 pub fn Piece.notes(self) -> List<Note> { @lanes.flat_map(lane => lane) }
+
+// Returns one voice's notes in order of time.
+pub fn Piece.line(self, voice: Voice) -> List<Note> {
+  @notes().filter(note => note.voice == voice).sorted_by(note => note.start)
+}

@@ -1,0 +1,49 @@
+import ./composer
+import ./helpers { melody, piece_of }
+
+const near = Camera { zoom: :thirty_second, left: 0, columns: 64 }
+const far = Camera { zoom: :bar, left: 0, columns: 64 }
+
+test "it steps through a voice's notes, and stops at the ends" {
+  notes = melody(0, [10, 12, 11], [2, 4, 2])
+  piece = piece_of(notes)
+  expect on(notes[0]).next(piece, near).note == notes[1]
+  expect on(notes[2]).next(piece, near).note == notes[2]
+  expect on(notes[2]).previous(piece, near).note == notes[1]
+  expect on(notes[0]).previous(piece, near).note == notes[0]
+}
+
+test "from far away it skips haze in its column, but not a bar that starts there" {
+  notes = melody(0, [10, 12, 11, 13, 12, 10], [2, 2, 64, 2, 30, 2])
+  piece = piece_of(notes)
+  expect on(notes[0]).next(piece, far).note == notes[2]
+  expect on(notes[3]).next(piece, far).note == notes[5]
+  expect on(notes[4]).previous(piece, far).note == notes[2]
+}
+
+test "a leap goes on past a rest, and can land inside a long note" {
+  notes = melody(0, [10], [4]) + melody(100, [11], [200])
+  piece = piece_of(notes)
+  expect on(notes[0]).moved_by(piece, 10) == on(notes[1])
+  expect on(notes[1]).moved_by(piece, 50) == Cursor { note: notes[1], tick: 150 }
+  expect on(notes[1]).moved_by(piece, -10) == Cursor { note: notes[0], tick: 3 }
+  expect on(notes[0]).moved_by(piece, 9999).tick == 299
+}
+
+test "it keeps its place when it passes through a held note in another voice" {
+  notes = melody(0, [14, 15, 16], [8, 8, 8])
+  held = Note { voice: :tenor, pitch: 9, start: 0, length: 64 }
+  piece = piece_of(notes + [held])
+  below = on(notes[2]).in_neighbor(piece, -1)
+  expect below.note == held and below.in_neighbor(piece, 1) == on(notes[2])
+}
+
+test "up close, it can reach every note of a piece" {
+  piece = composer.compose(1).piece
+  line = piece.line(each(Voice.all))
+  var cursor = on(line[0])
+  for note in line {
+    expect cursor.note == note
+    cursor = cursor.next(piece, near)
+  }
+}
