@@ -1,5 +1,6 @@
 // The cards that show the player the tune in each of its four forms.
-import extra/tui { Frame, Style }
+import extra/tui { Color, Frame, Style }
+import ./palette
 import ./tune { Form, Tune, max_height, note_count, total_units }
 
 // A caption, and then two pitches in each row.
@@ -18,8 +19,13 @@ pub fn draw(edit frame: Frame, top: Int, tune: Tune) {
   columns_per_unit = if card_columns >= 2 * total_units + 2 { 2 } else { 1 }
   for index, form in Form.all {
     left = index * card_columns + (card_columns - total_units * columns_per_unit) / 2
-    style = Style { color: if form is :upright { :yellow } else { :usual } }
-    frame.put(left, top, caption(form), style)
+    color = if form is :upright { Color.numbered(palette.gold.bar) } else { palette.text }
+    style = Style { color, background: palette.card }
+    for row in top..top + rows {
+      frame.put(left, row, " ".repeat(total_units * columns_per_unit), style)
+    }
+
+    frame.put(left, top, caption(form), Style { ..style, color: palette.quiet })
 
     var column = left
     for position in 0..note_count {

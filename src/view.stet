@@ -1,10 +1,75 @@
 // What the screen shows, and what each key does.
 import extra/term_ui as ui
-import ./app { App }
+import extra/tui { Frame, Key }
+import ./app { Action, App }
 import ./cards
+import ./palette { ink }
+import ./piece { pitch_name, ticks_per_bar }
+import ./roll_view
 
-// This runs again after every key or timer, so it changes the state only inside a handler.
+// Above the roll are the title, the cards and the ruler.
+const roll_top = 2 + cards.rows
+const rows_below_roll = 3
+const min_rows = roll_top + roll_view.min_rows + rows_below_roll
+const min_columns = cards.min_columns
+
+table action_for(key: Key) -> Action? {
+  :right or :char('l')                   => :next_note
+  :left or :char('h')                    => :previous_note
+  :up or :char('k')                      => :voice_above
+  :down or :char('j')                    => :voice_below
+  :page_down or :char(']') or :char('L') => :page_forward
+  :page_up or :char('[') or :char('H')   => :page_back
+  :home or :char('g')                    => :to_start
+  :end or :char('G')                     => :to_end
+  :char('+') or :char('=')               => :zoom_in
+  :char('-') or :char('_')               => :zoom_out
+  else                                   => none
+}
+
+const key_line = "←→ note  ↑↓ voice  [ ] scroll  - + zoom  q quit"
+
+// This runs again after every key or timer.
 pub fn show(edit app: App) {
-  ui.canvas((edit frame) => cards.draw(edit frame, 0, app.tune))
+  ui.with_size((columns, rows) => {
+    if columns < min_columns or rows < min_rows {
+      return ui.text(
+        "Please enlarge the terminal to {min_columns} by {min_rows}, or press q to quit."
+      )
+    }
+
+    roll_columns = columns - roll_view.gutter
+    if roll_columns != app.camera.columns { app.resize(roll_columns) }
+    ui.intercept_keys(event => {
+      :key(key, :plain) = event else return false
+      app.act(action_for(key) else return false)
+      true
+    })
+
+    ui.canvas((edit frame) => draw(edit frame, app))
+  })
+
   if ui.is_pressed(:char('q')) { ui.quit() }
+}
+
+fn draw(edit frame: Frame, app: App) {
+  for row in 0..frame.rows {
+    frame.put(0, row, " ".repeat(frame.columns), ink(palette.text))
+  }
+
+  frame.put(0, 0, "Piece {app.piece_number}", ink(palette.text))
+  cards.draw(edit frame, 1, app.hunt.tune)
+
+  roll_rows = roll_view.rows_within(frame.rows - roll_top - rows_below_roll)
+  roll_view.draw_ruler(edit frame, roll_top - 1, app)
+  roll_view.draw(edit frame, roll_top, roll_rows, app)
+
+  draw_status(edit frame, frame.rows - 2, app)
+  frame.put(0, frame.rows - 1, key_line, ink(palette.quiet))
+}
+
+fn draw_status(edit frame: Frame, row: Int, app: App) {
+  note = app.cursor.note
+  place = "{note.voice.name} {pitch_name(note.pitch)}, bar {app.cursor.tick / ticks_per_bar + 1}"
+  frame.put(0, row, place, palette.bright(palette.shades_of(note.voice)))
 }

@@ -1,0 +1,34 @@
+fn after(actions: [Action]) -> App {
+  var app = App.new(1)
+  app.resize(76)
+  for action in actions { app.act(action) }
+  app
+}
+
+test "zooming keeps the cursor on its note and in its column" {
+  var app = after([:page_forward; 40])
+  (cursor, column) = (app.cursor, app.camera.column_of(app.cursor.tick))
+  app.act(each(Action.zoom_in, Action.zoom_out))
+  expect app.camera.zoom != :sixteenth
+  expect app.cursor == cursor and app.camera.column_of(cursor.tick) == column
+}
+
+test "paging reaches both ends, and so do the keys that jump" {
+  expect after([:page_forward; 120]).cursor == after([:to_end]).cursor
+  expect after([:to_end]).camera.column_of(total_ticks) == 76
+  expect after([Action.to_end][..] + [Action.page_back; 120]).cursor == after([]).cursor
+  expect after([:to_end, :to_start]).camera == after([]).camera
+}
+
+test "the cursor is always on the screen, and on a note of the piece" (
+  number: u32,
+  steps: List<(Action, u8)>,
+) {
+  var app = App.new(number)
+  for (action, extra_columns) in steps {
+    if extra_columns % 4 == 1 { app.resize(64 + Int(extra_columns)) }
+    app.act(action)
+    expect 0 <= app.camera.column_of(app.cursor.tick) < app.camera.columns
+    expect app.hunt.piece.has(app.cursor.note)
+  }
+}

@@ -1,0 +1,98 @@
+// Painting the piano roll, with its ruler and its pitch names.
+import extra/tui { Color, Frame, Style }
+import ./app { App }
+import ./camera { Camera }
+import ./palette { Shades, ink }
+import ./piece {
+  Note, Pitch, Voice, bar_count, pitch_count, pitch_name, ticks_per_bar, total_ticks,
+}
+import ./planting { register }
+import ./roll
+
+// For the pitch names, to the left of the roll.
+pub const gutter = 3
+
+// This many rows hold all that one voice sings, along with its part in any shared tune.
+pub const min_rows = 7
+
+// Returns how many of these rows the roll can use, with either one or two pitches in each.
+pub fn rows_within(available: Int) -> Int {
+  if available >= pitch_count { pitch_count } else { min(available, pitch_count / 2) }
+}
+
+// The background is striped, and each stripe has its first bar's number on the ruler.
+fn bars_per_stripe(camera: Camera) -> Int { max(camera.zoom.ticks_per_column / 2, 1) }
+
+pub fn draw_ruler(edit frame: Frame, row: Int, app: App) {
+  for stripe in 0..bar_count / bars_per_stripe(app.camera) {
+    bar = stripe * bars_per_stripe(app.camera)
+    column = app.camera.column_of(bar * ticks_per_bar)
+    if 0 <= column < app.camera.columns {
+      frame.put(gutter + column, row, "▏{bar + 1}", ink(palette.quiet))
+    }
+  }
+}
+
+fn backdrop(app: App, column: Int) -> Color {
+  tick = app.camera.tick_at(column)
+  if column == app.camera.column_of(app.cursor.tick) { return palette.cursor_beam }
+  is_striped = tick < total_ticks and tick / ticks_per_bar / bars_per_stripe(app.camera) % 2 == 1
+  if is_striped { palette.stripe } else { palette.night }
+}
+
+fn shades(app: App, note: Note) -> Shades {
+  if note == app.cursor.note { palette.cursor } else { palette.shades_of(note.voice) }
+}
+
+// Returns the color of the note at this place, if there is one.
+fn pixel(app: App, pitch: Pitch, column: Int) -> Color? {
+  // The cursor shows even where its note is lost in the haze.
+  if pitch == app.cursor.note.pitch and column == app.camera.column_of(app.cursor.tick) {
+    return :numbered(palette.cursor.bar)
+  }
+
+  match roll.cell(app.hunt.piece, app.camera, pitch, column) {
+    :empty => none
+    :haze(note) => :numbered(shades(app, note).haze)
+    :bar(note) => :numbered(shades(app, note).bar)
+    :seam(note) => :numbered(shades(app, note).seam)
+  }
+}
+
+// Returns the character and the style that show two pixels, one above the other.
+fn glyph(upper: Color?, lower: Color?, background: Color) -> (Str, Style) {
+  match (upper, lower) {
+    (none, none) => (" ", Style { background })
+    (some(color), none) => ("▀", Style { color, background })
+    (none, some(color)) => ("▄", Style { color, background })
+    (some(color), some(other)) if color == other => ("█", Style { color, background })
+    (some(color), some(other)) => ("▀", Style { color, background: other })
+  }
+}
+
+// If the rows can't hold every pitch, they're centered on the cursor's voice.
+fn rows_hidden_above(rows: Int, voice: Voice) -> Int {
+  (low, high) = register(voice)
+  middle_row = (pitch_count - 1 - (low + high) / 2) / 2
+  (middle_row - rows / 2).clamp(0, max(pitch_count / 2 - rows, 0))
+}
+
+pub fn draw(edit frame: Frame, top: Int, rows: Int, app: App) {
+  pitches_per_row = if rows == pitch_count { 1 } else { 2 }
+  hidden = rows_hidden_above(rows, app.cursor.note.voice)
+  for row in 0..rows {
+    upper = pitch_count - 1 - (hidden + row) * pitches_per_row
+    lower = upper - (pitches_per_row - 1)
+    for pitch in lower..=upper {
+      if pitch % 7 == 0 {
+        frame.put(0, top + row, pitch_name(pitch), ink(palette.quiet))
+      }
+    }
+
+    for column in 0..app.camera.columns {
+      (text, style) =
+        glyph(pixel(app, upper, column), pixel(app, lower, column), backdrop(app, column))
+      frame.put(gutter + column, top + row, text, style)
+    }
+  }
+}
