@@ -54,16 +54,14 @@ const rhythms: [[Units; note_count]; 3] = [
 ]
 
 // A tune is easy to remember if it uses its whole range, never repeats a note at once, and moves
-// mostly by step, with a leap or two.
+// mostly by step. A leap wider than any in the rest of the piece would give it away.
 fn is_memorable(heights: [Height; note_count]) -> Bool {
-  var leaps = 0
-  for at in 1..note_count {
-    distance = (heights[at] - heights[at - 1]).abs()
-    if distance == 0 { return false }
-    if distance > 1 { leaps += 1 }
-  }
-
-  heights.has(0) and heights.has(max_height) and 1 <= leaps <= 3
+  distances = List.filled_by(note_count - 1, at => (heights[at + 1] - heights[at]).abs())
+  heights.has(0)
+    and heights.has(max_height)
+    and distances.all(distance => 1 <= distance <= 4)
+    and 1 <= distances.count(distance => distance > 1) <= 3
+    and distances.count(distance => distance > 2) <= 1
 }
 
 pub fn invent(edit rng: Rng) -> Tune {

@@ -21,3 +21,8 @@ test "an invented tune has four different forms, and no repeated note" (seed: u3
   expect Set.of(Form.all.map(form => played(tune, form))).size == 4
   for at in 1..note_count { expect tune.steps[at].height != tune.steps[at - 1].height }
 }
+
+expect is_memorable([0, 4, 5, 4, 3, 2, 3, 1])
+expect not is_memorable([0, 5, 4, 3, 2, 3, 2, 1])  // too wide a leap
+expect not is_memorable([0, 4, 5, 1, 2, 3, 2, 1])  // two wide leaps
+expect not is_memorable([0, 1, 2, 3, 4, 5, 4, 3])  // just a scale
