@@ -2,8 +2,9 @@
 import ./camera { Camera, Columns, Zoom }
 import ./composer
 import ./cursor { Cursor }
-import ./hunt { Hunt }
-import ./piece { total_ticks }
+import ./hunt { Hunt, Verdict }
+import ./piece { Note, total_ticks }
+import ./tune { note_count }
 
 pub type Action =
   | next_note
@@ -16,12 +17,17 @@ pub type Action =
   | to_end
   | zoom_in
   | zoom_out
+  | mark
+  | unmark
 
 pub type App {
   pub readonly piece_number: u32,
   pub readonly hunt: Hunt,
   pub readonly cursor: Cursor,
   pub readonly camera: Camera,
+  pub readonly mark: Note? = none,        // one end of the passage that she's about to claim
+  pub readonly verdict: Verdict? = none,  // on her claim, until her next action
+  pub readonly notes_to_light: Size = 0,  // The newest find lights up a note at a time.
 }
 
 // The same number always gives the same game.
@@ -40,6 +46,7 @@ pub fn App.resize(edit self, columns: Columns) {
 }
 
 pub fn App.act(edit self, action: Action) {
+  @verdict = none
   half_screen = @camera.columns / 2 * @camera.zoom.ticks_per_column
   match action {
     :next_note => @step_to(@cursor.next(@hunt.piece, @camera))
@@ -52,7 +59,34 @@ pub fn App.act(edit self, action: Action) {
     :to_end => @scroll_by(total_ticks)
     :zoom_in => if @camera.zoom.closer() is some(zoom) { @show(@cursor, zoom) }
     :zoom_out => if @camera.zoom.farther() is some(zoom) { @show(@cursor, zoom) }
+    :mark => @mark_note()
+    :unmark => @mark = none
   }
+}
+
+// A second mark claims the passage, unless it's on the same note, which takes the first one back.
+fn App.mark_note(edit self) {
+  other_end = @mark.take() else {
+    @mark = @cursor.note
+    return
+  }
+
+  if other_end == @cursor.note { return }
+  @verdict = @hunt.judge(other_end, @cursor.note)
+  if @verdict is some(:found(_)) { @notes_to_light = note_count }
+}
+
+pub fn App.light_next_note(edit self) {
+  if @notes_to_light > 0 { @notes_to_light -= 1 }
+}
+
+pub fn App.is_lit(self, note: Note) -> Bool {
+  for index, find in @hunt.finds {
+    waiting = if index == @hunt.finds.size - 1 { @notes_to_light } else { 0 }
+    if find.notes[..note_count - waiting].has(note) { return true }
+  }
+
+  false
 }
 
 // The cursor moves over the piece, which stays still if it can.

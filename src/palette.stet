@@ -7,12 +7,14 @@ pub const text = Color.numbered(252)
 pub const quiet = Color.numbered(244)
 pub const card = Color.numbered(235)
 pub const stripe = Color.numbered(233)
-pub const cursor_beam = Color.numbered(236)
+pub const cursor_beam = Color.numbered(238)
+pub const selection = Color.numbered(235)
 
 // The colors of a note's bar, of the seam that may end it, and of its haze.
 pub data Shades { bar: u8, seam: u8, haze: u8 }
 
 pub const cursor = Shades { bar: 231, seam: 248, haze: 231 }
+pub const mark = Shades { bar: 202, seam: 130, haze: 202 }
 pub const gold = Shades { bar: 220, seam: 136, haze: 178 }
 
 pub table shades_of(voice: Voice) -> Shades {

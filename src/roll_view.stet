@@ -2,6 +2,7 @@
 import extra/tui { Color, Frame, Style }
 import ./app { App }
 import ./camera { Camera }
+import ./disguise
 import ./palette { Shades, ink }
 import ./piece {
   Note, Pitch, Voice, bar_count, pitch_count, pitch_name, ticks_per_bar, total_ticks,
@@ -33,14 +34,24 @@ pub fn draw_ruler(edit frame: Frame, row: Int, app: App) {
   }
 }
 
+// Returns whether the column is part of the passage from the mark to the cursor.
+fn is_selected(app: App, column: Int) -> Bool {
+  (mark, note) = (app.mark else return false, app.cursor.note)
+  from = app.camera.column_of(min(mark.start, note.start))
+  from <= column < app.camera.column_of(max(mark.end(), note.end()))
+}
+
 fn backdrop(app: App, column: Int) -> Color {
   tick = app.camera.tick_at(column)
   if column == app.camera.column_of(app.cursor.tick) { return palette.cursor_beam }
+  if is_selected(app, column) { return palette.selection }
   is_striped = tick < total_ticks and tick / ticks_per_bar / bars_per_stripe(app.camera) % 2 == 1
   if is_striped { palette.stripe } else { palette.night }
 }
 
 fn shades(app: App, note: Note) -> Shades {
+  if app.mark == note { return palette.mark }
+  if app.is_lit(note) { return palette.gold }
   if note == app.cursor.note { palette.cursor } else { palette.shades_of(note.voice) }
 }
 
@@ -94,5 +105,25 @@ pub fn draw(edit frame: Frame, top: Int, rows: Int, app: App) {
         glyph(pixel(app, upper, column), pixel(app, lower, column), backdrop(app, column))
       frame.put(gutter + column, top + row, text, style)
     }
+  }
+}
+
+// Names each find beneath its notes. A name that would run into the next one shrinks to a diamond.
+pub fn draw_names(edit frame: Frame, row: Int, app: App) {
+  var next_column = Int.max_value()
+  for _, find in reverse app.hunt.finds.sorted_by(find => find.first().start) {
+    column = max(app.camera.column_of(find.first().start), 0)
+    is_on_screen = column < app.camera.columns and app.camera.column_of(find.last().end() - 1) >= 0
+    if not is_on_screen { continue }
+
+    label = "◆ {disguise.name(find)}"
+    has_room = column + label.char_count() < next_column
+    frame.put(
+      gutter + column,
+      row,
+      if has_room { label } else { "◆" },
+      palette.bright(palette.gold),
+    )
+    next_column = column
   }
 }

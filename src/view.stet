@@ -4,8 +4,8 @@ import extra/tui { Frame, Key }
 import ./app { Action, App }
 import ./cards
 import ./palette { ink }
-import ./piece { pitch_name, ticks_per_bar }
 import ./roll_view
+import ./status
 
 // Above the roll are the title, the cards and the ruler.
 const roll_top = 2 + cards.rows
@@ -24,10 +24,13 @@ table action_for(key: Key) -> Action? {
   :end or :char('G')                     => :to_end
   :char('+') or :char('=')               => :zoom_in
   :char('-') or :char('_')               => :zoom_out
+  :char(' ') or :enter                   => :mark
+  :escape or :backspace                  => :unmark
   else                                   => none
 }
 
-const key_line = "←→ note  ↑↓ voice  [ ] scroll  - + zoom  q quit"
+const key_line = "←→ note  ↑↓ voice  [ ] scroll  - + zoom  space mark  q quit"
+const lighting_beat = 70ms
 
 // This runs again after every key or timer.
 pub fn show(edit app: App) {
@@ -49,6 +52,7 @@ pub fn show(edit app: App) {
     ui.canvas((edit frame) => draw(edit frame, app))
   })
 
+  if app.notes_to_light > 0 and ui.every("lighting", lighting_beat) { app.light_next_note() }
   if ui.is_pressed(:char('q')) { ui.quit() }
 }
 
@@ -63,13 +67,8 @@ fn draw(edit frame: Frame, app: App) {
   roll_rows = roll_view.rows_within(frame.rows - roll_top - rows_below_roll)
   roll_view.draw_ruler(edit frame, roll_top - 1, app)
   roll_view.draw(edit frame, roll_top, roll_rows, app)
+  roll_view.draw_names(edit frame, roll_top + roll_rows, app)
 
-  draw_status(edit frame, frame.rows - 2, app)
+  status.draw(edit frame, frame.rows - 2, app)
   frame.put(0, frame.rows - 1, key_line, ink(palette.quiet))
-}
-
-fn draw_status(edit frame: Frame, row: Int, app: App) {
-  note = app.cursor.note
-  place = "{note.voice.name} {pitch_name(note.pitch)}, bar {app.cursor.tick / ticks_per_bar + 1}"
-  frame.put(0, row, place, palette.bright(palette.shades_of(note.voice)))
 }

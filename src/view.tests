@@ -44,3 +44,50 @@ test "a terminal that's too small gets a message, and q still quits" {
   _ = game.press("q")
   expect game.session.has_quit()
 }
+
+// Returns the number of cells in the roll that are drawn in gold.
+fn lit_cells(frame: Frame) -> Int {
+  gold = tui.Color.numbered(palette.gold.bar)
+  runs = frame.runs()[roll_top..roll_top + 15].flat_map(row => row)
+  runs.filter(run => run.style.color == gold).sum(run => run.text.char_count())
+}
+
+test "marking the opening's ends lights it up a note at a time, and names it" {
+  var game = Game.new()
+  expect game.press(" ").text().contains("Now mark the other end")
+  frame = game.press("lllllll\r")
+  expect frame.text().contains("+10 plain, in the alto") and frame.text().contains("◆ plain")
+
+  var lit: List<Int> = [lit_cells(frame)]
+  for _ in 0..8 {
+    game.session.advance(lighting_beat)
+    lit.push(lit_cells(game.press("")))
+  }
+
+  expect lit[0] == 0 and lit.is_sorted() and 0 < lit[4] < lit[7]
+  expect lit_cells(game.press("l")) == 32
+  expect game.session.next_timeout() is none
+}
+
+test "a find's name comes back when the cursor is on it" {
+  expect screen_after(" lllllll h").lines()[22].contains("plain")
+  expect not screen_after(" lllllll l").lines()[22].contains("plain")
+}
+
+test "claiming it again, from either end, scores nothing" {
+  var game = Game.new()
+  expect game.press(" lllllll  hhhhhhh ").text().contains("Found before: plain")
+  expect game.app.hunt.score() == 10
+}
+
+test "a wrong claim is refused, and clears the mark" {
+  var game = Game.new()
+  expect game.press(" lll ").text().contains("That isn't the tune")
+  expect game.app.mark is none and game.app.hunt.score() == 0
+}
+
+test "Esc takes a mark back, and so does marking the same note" {
+  var game = Game.new()
+  _ = game.press(each(" \x1b", "  "))
+  expect game.app.mark is none and game.app.verdict is none
+}
