@@ -4,6 +4,7 @@ import ./composer
 import ./cursor { Cursor }
 import ./hunt { Hunt, Verdict }
 import ./piece { Note, total_ticks }
+import ./sighting { Sighting }
 import ./tune { note_count }
 
 pub type Action =
@@ -23,6 +24,7 @@ pub type Action =
 pub type App {
   pub readonly piece_number: u32,
   pub readonly hunt: Hunt,
+  pub readonly sightings: List<Sighting>,  // all that there are, planted or not
   pub readonly cursor: Cursor,
   pub readonly camera: Camera,
   pub readonly mark: Note? = none,        // one end of the passage that she's about to claim
@@ -35,11 +37,14 @@ pub fn App.new(piece_number: u32) -> App {
   composition = composer.compose(piece_number)
   App {
     piece_number,
+    sightings: sighting.all(composition.piece, composition.tune),
     hunt: Hunt.new(composition.piece, composition.tune),
     cursor: cursor.on(composition.planted[0].first()),
     camera: Camera { zoom: :sixteenth, left: 0, columns: camera.min_columns },
   }
 }
+
+pub fn App.is_complete(self) -> Bool { @sightings.all(found => @hunt.has_found(found.notes)) }
 
 pub fn App.resize(edit self, columns: Columns) {
   @camera = Camera { ..@camera, columns }.following(@cursor.tick)

@@ -7,6 +7,7 @@ import screen_io { ScreenIo }
 import terminal
 import extra/term_ui as ui
 import ./app { App }
+import ./progress
 import ./view
 
 // Find a tune of eight notes that hides in disguise throughout a long piece.
@@ -43,6 +44,7 @@ fn main() -> u8 {
     return io.report(1, "hidden-tune: can't use the terminal: {e}")
   }
 
+  Console.print("Piece {app.piece_number}: {progress.summary(app)}.")
   match ending {
     :quit => 0
     :interrupted => 130  // as a shell reports Ctrl-C

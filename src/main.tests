@@ -35,3 +35,11 @@ test "it says so if there's no terminal" {
   Terminal.attached = false
   expect main() == 1 and Log.lines.any(line => line.contains("can't use the terminal"))
 }
+
+test "--piece chooses the piece, and the score is printed at the end" {
+  run_as_written()
+  Env.arguments = ["--piece", "7"]
+  Stdin.after(1s, " lllllll ")
+  Stdin.after(3s, "q")
+  expect main() == 0 and Stdout.out.ends_with("Piece 7: 1 of 24 found, 10 points.\n")
+}

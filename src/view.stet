@@ -4,6 +4,7 @@ import extra/tui { Frame, Key }
 import ./app { Action, App }
 import ./cards
 import ./palette { ink }
+import ./progress
 import ./roll_view
 import ./status
 
@@ -61,7 +62,7 @@ fn draw(edit frame: Frame, app: App) {
     frame.put(0, row, " ".repeat(frame.columns), ink(palette.text))
   }
 
-  frame.put(0, 0, "Piece {app.piece_number}", ink(palette.text))
+  progress.draw_title(edit frame, 0, app)
   cards.draw(edit frame, 1, app.hunt.tune)
 
   roll_rows = roll_view.rows_within(frame.rows - roll_top - rows_below_roll)
@@ -69,6 +70,9 @@ fn draw(edit frame: Frame, app: App) {
   roll_view.draw(edit frame, roll_top, roll_rows, app)
   roll_view.draw_names(edit frame, roll_top + roll_rows, app)
 
+  // Any rows that are left over list the finds.
+  spare_rows = frame.rows - roll_top - roll_rows - rows_below_roll
+  progress.draw_finds(edit frame, roll_top + roll_rows + 1, spare_rows, app)
   status.draw(edit frame, frame.rows - 2, app)
   frame.put(0, frame.rows - 1, key_line, ink(palette.quiet))
 }

@@ -91,3 +91,13 @@ test "Esc takes a mark back, and so does marking the same note" {
   _ = game.press(each(" \x1b", "  "))
   expect game.app.mark is none and game.app.verdict is none
 }
+
+test "the title counts the finds, and a taller screen lists them" {
+  title = screen_after("").lines()[0]
+  expect title.starts_with("Piece 1  ━·") and title.ends_with("0 of 24 found, 0 points")
+
+  screen = screen_after(" lllllll G", each((80, 25), (80, 50)))
+  expect screen.contains("Piece 1  ◆·") and screen.contains("·━ ")
+  expect screen.contains("1 of 24 found, 10 points")
+  expect screen.contains("bar   1  plain, in the alto")
+}

@@ -1,0 +1,43 @@
+// How far the hunt has come: the score, a map of the piece, and a list of finds.
+import extra/tui { Frame }
+import ./app { App }
+import ./disguise
+import ./palette { bright, ink }
+import ./piece { ticks_per_bar, total_ticks }
+
+pub fn summary(app: App) -> Text {
+  found = app.hunt.finds.size
+  count = if app.is_complete() { "All {found}" } else { "{found} of {app.sightings.size}" }
+  "{count} found, {app.hunt.score()} points"
+}
+
+// The map shows the whole piece, with the part that's on the screen and a diamond for each find.
+fn draw_map(edit frame: Frame, left: Int, row: Int, width: Int, app: App) {
+  from = app.camera.tick_at(0) * width / total_ticks
+  to = (min(app.camera.tick_at(app.camera.columns), total_ticks) * width).ceil_div(total_ticks)
+  frame.put(left, row, "·".repeat(width), ink(palette.quiet))
+  frame.put(left + from, row, "━".repeat(to - from), ink(palette.text))
+  for find in app.hunt.finds {
+    frame.put(left + find.first().start * width / total_ticks, row, "◆", bright(palette.gold))
+  }
+}
+
+pub fn draw_title(edit frame: Frame, row: Int, app: App) {
+  title = "Piece {app.piece_number}"
+  frame.put(0, row, title, ink(palette.text))
+
+  // The map leaves room for the longest score, so that it doesn't move as the score grows.
+  score_columns = 28
+  draw_map(edit frame, title.size + 2, row, frame.columns - title.size - 2 - score_columns, app)
+  score = summary(app)
+  style = if app.is_complete() { bright(palette.gold) } else { ink(palette.text) }
+  frame.put(frame.columns - score.size, row, score, style)
+}
+
+// Lists as many of the latest finds as fit, newest first.
+pub fn draw_finds(edit frame: Frame, top: Int, rows: Size, app: App) {
+  for index, find in app.hunt.finds.last_items(rows).reversed() {
+    bar = "{find.first().start / ticks_per_bar + 1}".pad_start(3)
+    frame.put(3, top + index, "bar {bar}  {disguise.name_with_voices(find)}", ink(palette.quiet))
+  }
+}
