@@ -4,6 +4,7 @@ import ./composer
 import ./cursor { Cursor }
 import ./hunt { Hunt, Verdict }
 import ./piece { Note, total_ticks }
+import ./roll
 import ./sighting { Sighting }
 import ./tune { note_count }
 
@@ -20,6 +21,10 @@ pub type Action =
   | zoom_out
   | mark
   | unmark
+  | tip
+
+// What the game has to say, until the player's next action.
+pub type Notice = verdict(Verdict) | tip(Sighting) | nothing_left
 
 pub type App {
   pub readonly piece_number: u32,
@@ -27,8 +32,8 @@ pub type App {
   pub readonly sightings: List<Sighting>,  // all that there are, planted or not
   pub readonly cursor: Cursor,
   pub readonly camera: Camera,
-  pub readonly mark: Note? = none,        // one end of the passage that she's about to claim
-  pub readonly verdict: Verdict? = none,  // on her claim, until her next action
+  pub readonly mark: Note? = none,  // one end of the passage that she's about to claim
+  pub readonly notice: Notice? = none,
   pub readonly notes_to_light: Size = 0,  // The newest find lights up a note at a time.
 }
 
@@ -51,7 +56,7 @@ pub fn App.resize(edit self, columns: Columns) {
 }
 
 pub fn App.act(edit self, action: Action) {
-  @verdict = none
+  @notice = none
   half_screen = @camera.columns / 2 * @camera.zoom.ticks_per_column
   match action {
     :next_note => @step_to(@cursor.next(@hunt.piece, @camera))
@@ -66,6 +71,7 @@ pub fn App.act(edit self, action: Action) {
     :zoom_out => if @camera.zoom.farther() is some(zoom) { @show(@cursor, zoom) }
     :mark => @mark_note()
     :unmark => @mark = none
+    :tip => @give_tip()
   }
 }
 
@@ -77,8 +83,25 @@ fn App.mark_note(edit self) {
   }
 
   if other_end == @cursor.note { return }
-  @verdict = @hunt.judge(other_end, @cursor.note)
-  if @verdict is some(:found(_)) { @notes_to_light = note_count }
+  verdict = @hunt.judge(other_end, @cursor.note)
+  if verdict is :found(_) { @notes_to_light = note_count }
+  @notice = :verdict(verdict)
+}
+
+// Shows the whole of the nearest sighting that's still hidden, with the cursor in the middle of it.
+fn App.give_tip(edit self) {
+  middle = note_count / 2
+  hidden = @sightings.filter(found => not @hunt.has_found(found.notes))
+  nearest = hidden.min_by(found => (found.notes[middle].start - @cursor.tick).abs()) else {
+    @notice = :nothing_left
+    return
+  }
+
+  @hunt.tip_off(nearest)
+  @cursor = cursor.on(nearest.notes[middle])
+  @camera = roll.best_view(nearest, @camera.columns)
+  @mark = none
+  @notice = :tip(nearest)
 }
 
 pub fn App.light_next_note(edit self) {

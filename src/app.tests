@@ -32,3 +32,33 @@ test "the cursor is always on the screen, and on a note of the piece" (
     expect app.hunt.piece.has(app.cursor.note)
   }
 }
+
+// Takes the cursor to a note, as a player would.
+fn App.walk_to(edit self, target: Note) {
+  while Int(@cursor.note.voice) < Int(target.voice) { @act(:voice_above) }
+  while Int(@cursor.note.voice) > Int(target.voice) { @act(:voice_below) }
+  while @cursor.note.start < target.start { @act(:next_note) }
+  while @cursor.note.start > target.start { @act(:previous_note) }
+  expect @cursor.note == target
+}
+
+test "a player who follows the tips sees each sighting whole, and finds them all" (number: u32) {
+  set_time_limit(120s)
+  var app = App.new(number)
+  for _ in 0..app.sightings.size {
+    expect not app.is_complete()
+    app.act(:tip)
+    some(:tip(hidden)) = copy app.notice else panic("there's no tip")
+    expect app.camera.column_of(hidden.first().start) >= 0
+    expect app.camera.column_of(hidden.last().end()) <= app.camera.columns
+    for end in [hidden.first(), hidden.last()] {
+      app.walk_to(end)
+      app.act(:mark)
+    }
+
+    expect app.notice == :verdict(:found(hidden))
+  }
+
+  app.act(:tip)
+  expect app.is_complete() and app.notice == :nothing_left
+}

@@ -14,6 +14,7 @@ pub type Hunt {
   pub readonly piece: Piece,
   pub readonly tune: Tune,
   pub readonly finds: List<Sighting> = [],  // in the order that she found them
+  tipped: List<Sighting> = [],
 }
   claim every find in @finds { is_sighting(find.notes, @piece, @tune, find.form) }
 
@@ -24,7 +25,19 @@ pub type Hunt {
 
 pub fn Hunt.new(take piece: Piece, tune: Tune) -> Hunt { Hunt { piece, tune } }
 
-pub fn Hunt.score(self) -> Int { @finds.sum(find => disguise.points(find)) }
+// A sighting that she was tipped off about is worth half as much.
+pub fn Hunt.points(self, find: Sighting) -> Int {
+  if @tipped.has(find) { disguise.points(find) / 2 } else { disguise.points(find) }
+}
+
+pub fn Hunt.score(self) -> Int { @finds.sum(find => @points(find)) }
+
+pub fn Hunt.tip_off(edit self, hidden: Sighting) {
+  require not @has_found(hidden.notes)
+  claim @finds == old @finds and @score() == old @score()
+
+  @tipped.push_unique(hidden)
+}
 
 pub fn Hunt.has_found(self, notes: [Note]) -> Bool { @finds.any(find => find.notes == notes) }
 
@@ -47,6 +60,12 @@ pub fn Hunt.judge(edit self, a: Note, b: Note) -> Verdict {
     @finds == old @finds + [find] and has_ends(find.notes, a, b)
   } else {
     @finds == old @finds
+  }
+
+  claim if result is :found(find) {
+    @score() == old @score() + @points(find)
+  } else {
+    @score() == old @score()
   }
 
   // A true sighting is always among the finds afterward.

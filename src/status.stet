@@ -1,24 +1,27 @@
 // The line that tells the player where she is, or how her claim went.
 import extra/tui { Frame }
-import ./app { App }
+import ./app { App, Notice }
 import ./disguise
-import ./hunt { Verdict }
+import ./hunt { Hunt }
 import ./palette { bright, ink }
 import ./piece { pitch_name, ticks_per_bar }
 
-fn verdict_text(verdict: Verdict) -> Text {
-  match verdict {
-    :found(find) => "+{disguise.points(find)} {disguise.name_with_voices(find)}"
-    :already_found(find) => "Found before: {disguise.name(find)}"
-    :near_miss(position) => "Close! The ends fit, but note {position + 1} is wrong."
-    :not_the_tune => "That isn't the tune. Mark the first and the last of its eight notes."
+fn notice_text(notice: Notice, hunt: Hunt) -> Text {
+  match notice {
+    :verdict(:found(find)) => "+{hunt.points(find)} {disguise.name_with_voices(find)}"
+    :verdict(:already_found(find)) => "Found before: {disguise.name(find)}"
+    :verdict(:near_miss(position)) => "Close! The ends fit, but note {position + 1} is wrong."
+    :verdict(:not_the_tune) =>
+      "That isn't the tune. Mark the first and the last of its eight notes."
+    :tip(hidden) => "The cursor is inside one: {disguise.name(hidden)}"
+    :nothing_left => "There's nothing left to find. Bravo!"
   }
 }
 
 pub fn draw(edit frame: Frame, row: Int, app: App) {
-  if app.verdict is some(verdict) {
-    style = if verdict is :found(_) { bright(palette.gold) } else { ink(palette.text) }
-    return frame.put(0, row, verdict_text(verdict), style)
+  if app.notice is some(notice) {
+    style = if notice is :verdict(:found(_)) { bright(palette.gold) } else { ink(palette.text) }
+    return frame.put(0, row, notice_text(notice, app.hunt), style)
   }
 
   note = app.cursor.note

@@ -27,10 +27,11 @@ table action_for(key: Key) -> Action? {
   :char('-') or :char('_')               => :zoom_out
   :char(' ') or :enter                   => :mark
   :escape or :backspace                  => :unmark
+  :char('t')                             => :tip
   else                                   => none
 }
 
-const key_line = "←→ note  ↑↓ voice  [ ] scroll  - + zoom  space mark  q quit"
+const key_line = "←→ note  ↑↓ voice  [ ] scroll  - + zoom  space mark  t tip  q quit"
 const lighting_beat = 70ms
 
 // This runs again after every key or timer.

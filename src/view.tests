@@ -89,7 +89,7 @@ test "a wrong claim is refused, and clears the mark" {
 test "Esc takes a mark back, and so does marking the same note" {
   var game = Game.new()
   _ = game.press(each(" \x1b", "  "))
-  expect game.app.mark is none and game.app.verdict is none
+  expect game.app.mark is none and game.app.notice is none
 }
 
 test "the title counts the finds, and a taller screen lists them" {
@@ -100,4 +100,10 @@ test "the title counts the finds, and a taller screen lists them" {
   expect screen.contains("Piece 1  ◆·") and screen.contains("·━ ")
   expect screen.contains("1 of 24 found, 10 points")
   expect screen.contains("bar   1  plain, in the alto")
+}
+
+test "a tip names a disguise and halves its points" {
+  expect screen_after("t").contains("The cursor is inside one: plain")
+  expect screen_after("tthhhh lllllll ").contains("+5 plain")
+  expect screen_after(" lllllll t").contains("1 of 24 found, 10 points")
 }
