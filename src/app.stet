@@ -22,9 +22,11 @@ pub type Action =
   | mark
   | unmark
   | tip
+  | help
+  | quit
 
 // What the game has to say, until the player's next action.
-pub type Notice = verdict(Verdict) | tip(Sighting) | nothing_left
+pub type Notice = welcome | verdict(Verdict) | tip(Sighting) | nothing_left | help | confirm_quit
 
 pub type App {
   pub readonly piece_number: u32,
@@ -33,7 +35,8 @@ pub type App {
   pub readonly cursor: Cursor,
   pub readonly camera: Camera,
   pub readonly mark: Note? = none,  // one end of the passage that she's about to claim
-  pub readonly notice: Notice? = none,
+  pub readonly notice: Notice? = :welcome,
+  pub readonly has_quit: Bool = false,
   pub readonly notes_to_light: Size = 0,  // The newest find lights up a note at a time.
 }
 
@@ -51,12 +54,17 @@ pub fn App.new(piece_number: u32) -> App {
 
 pub fn App.is_complete(self) -> Bool { @sightings.all(found => @hunt.has_found(found.notes)) }
 
+// A hunt isn't saved, so one stray key mustn't end it.
+fn App.has_finds_to_lose(self) -> Bool { not @hunt.finds.is_empty() and not @is_complete() }
+
+pub fn App.dismiss_notice(edit self) { @notice = none }
+
 pub fn App.resize(edit self, columns: Columns) {
   @camera = Camera { ..@camera, columns }.following(@cursor.tick)
 }
 
 pub fn App.act(edit self, action: Action) {
-  @notice = none
+  answering = @notice.take()
   half_screen = @camera.columns / 2 * @camera.zoom.ticks_per_column
   match action {
     :next_note => @step_to(@cursor.next(@hunt.piece, @camera))
@@ -72,6 +80,12 @@ pub fn App.act(edit self, action: Action) {
     :mark => @mark_note()
     :unmark => @mark = none
     :tip => @give_tip()
+    :help => @notice = :help
+    :quit => if @has_finds_to_lose() and answering != :confirm_quit {
+      @notice = :confirm_quit
+    } else {
+      @has_quit = true
+    }
   }
 }
 

@@ -40,6 +40,6 @@ test "--piece chooses the piece, and the score is printed at the end" {
   run_as_written()
   Env.arguments = ["--piece", "7"]
   Stdin.after(1s, " lllllll ")
-  Stdin.after(3s, "q")
+  Stdin.after(3s, "qq")
   expect main() == 0 and Stdout.out.ends_with("Piece 7: 1 of 24 found, 10 points.\n")
 }

@@ -8,6 +8,9 @@ import ./piece { pitch_name, ticks_per_bar }
 
 fn notice_text(notice: Notice, hunt: Hunt) -> Text {
   match notice {
+    :welcome => "The piece opens with the tune. Press Space on its first and last notes."
+    :help => "Press any key to go back."
+    :confirm_quit => "This hunt won't be saved. Press q again to quit."
     :verdict(:found(find)) => "+{hunt.points(find)} {disguise.name_with_voices(find)}"
     :verdict(:already_found(find)) => "Found before: {disguise.name(find)}"
     :verdict(:near_miss(position)) => "Close! The ends fit, but note {position + 1} is wrong."

@@ -28,26 +28,42 @@ table action_for(key: Key) -> Action? {
   :char(' ') or :enter                   => :mark
   :escape or :backspace                  => :unmark
   :char('t')                             => :tip
+  :char('?')                             => :help
+  :char('q')                             => :quit
   else                                   => none
 }
 
-const key_line = "←→ note  ↑↓ voice  [ ] scroll  - + zoom  space mark  t tip  q quit"
+const key_line = "←↑↓→ move  [] scroll  -+ zoom  space mark  t tip  ? help  q quit"
 const lighting_beat = 70ms
+
+const help_lines = [
+  "The tune hides all through the piece: at any pitch, upside down,",
+  "backward, quickened, stretched, or passed between voices. Zoom in",
+  "for the quick ones, and far out for the slow ones. Beware of fakes.",
+  "",
+  "← → or h l        the previous or next note",
+  "↑ ↓ or k j        the voice above or below",
+  "[ ] or PgUp PgDn  scroll; Home and End jump to the ends",
+  "- +               zoom out or in",
+  "Space or Enter    mark the first note, then the last; Esc cancels",
+  "t                 show the nearest one, for half its points",
+]
 
 // This runs again after every key or timer.
 pub fn show(edit app: App) {
   ui.with_size((columns, rows) => {
     if columns < min_columns or rows < min_rows {
-      return ui.text(
-        "Please enlarge the terminal to {min_columns} by {min_rows}, or press q to quit."
-      )
+      ui.text("Please enlarge the terminal to {min_columns} by {min_rows}, or press q to quit.")
+      if ui.is_pressed(:char('q')) { ui.quit() }
+      return
     }
 
     roll_columns = columns - roll_view.gutter
     if roll_columns != app.camera.columns { app.resize(roll_columns) }
     ui.intercept_keys(event => {
+      // Ctrl-C, Ctrl-Z and Ctrl-L keep their usual meanings.
       :key(key, :plain) = event else return false
-      app.act(action_for(key) else return false)
+      press(edit app, key)
       true
     })
 
@@ -55,7 +71,16 @@ pub fn show(edit app: App) {
   })
 
   if app.notes_to_light > 0 and ui.every("lighting", lighting_beat) { app.light_next_note() }
-  if ui.is_pressed(:char('q')) { ui.quit() }
+}
+
+fn press(edit app: App, key: Key) {
+  if app.notice != :help and action_for(key) is some(action) {
+    app.act(action)
+  } else {
+    app.dismiss_notice()
+  }
+
+  if app.has_quit { ui.quit() }
 }
 
 fn draw(edit frame: Frame, app: App) {
@@ -63,6 +88,12 @@ fn draw(edit frame: Frame, app: App) {
     frame.put(0, row, " ".repeat(frame.columns), ink(palette.text))
   }
 
+  if app.notice == :help { draw_help(edit frame) } else { draw_hunt(edit frame, app) }
+  status.draw(edit frame, frame.rows - 2, app)
+  frame.put(0, frame.rows - 1, key_line, ink(palette.quiet))
+}
+
+fn draw_hunt(edit frame: Frame, app: App) {
   progress.draw_title(edit frame, 0, app)
   cards.draw(edit frame, 1, app.hunt.tune)
 
@@ -74,6 +105,9 @@ fn draw(edit frame: Frame, app: App) {
   // Any rows that are left over list the finds.
   spare_rows = frame.rows - roll_top - roll_rows - rows_below_roll
   progress.draw_finds(edit frame, roll_top + roll_rows + 1, spare_rows, app)
-  status.draw(edit frame, frame.rows - 2, app)
-  frame.put(0, frame.rows - 1, key_line, ink(palette.quiet))
+}
+
+fn draw_help(edit frame: Frame) {
+  frame.put(2, 1, "Find the Hidden Tune", palette.bright(palette.gold))
+  for index, line in help_lines { frame.put(2, 3 + index, line, ink(palette.text)) }
 }

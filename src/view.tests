@@ -27,7 +27,7 @@ test "the screen shows the tune in each form, the roll and the keys" {
 }
 
 test "the keys move the cursor, and the status says where it is" {
-  expect screen_after("").contains("alto") and screen_after("").contains("bar 1")
+  expect screen_after("h").contains("alto") and screen_after("h").contains("bar 1\n")
   expect screen_after(right.repeat(8)).contains("bar 3")
   expect screen_after(down).contains("tenor") and screen_after("k").contains("soprano")
   expect screen_after("G").contains("bar 256")
@@ -106,4 +106,35 @@ test "a tip names a disguise and halves its points" {
   expect screen_after("t").contains("The cursor is inside one: plain")
   expect screen_after("tthhhh lllllll ").contains("+5 plain")
   expect screen_after(" lllllll t").contains("1 of 24 found, 10 points")
+}
+
+test "the first screen says what to do" { expect screen_after("").contains("Press Space on") }
+
+test "the help fits the smallest screen, and the key that closes it does nothing else" {
+  var game = Game.new((72, 16))
+  screen = game.press("?").text()
+  for line in help_lines { expect screen.contains(line) }
+  expect game.press(each(" ", "q", "x")).text().contains("THE TUNE")
+  expect game.app.mark is none and not game.session.has_quit()
+}
+
+test "q quits at once if there's nothing to lose, and otherwise asks first" {
+  var fresh = Game.new(), game = Game.new()
+  _ = fresh.press("q")
+  expect fresh.session.has_quit()
+
+  expect game.press(" lllllll qlqxq").text().contains("Press q again")
+  expect not game.session.has_quit()
+  _ = game.press("q")
+  expect game.session.has_quit()
+}
+
+test "any keys on any size of screen can be drawn" (keys: List<u8>, columns: u8, rows: u8) {
+  set_time_limit(120s)
+  choices = "hjkl[]gG+-- t?x"
+  var game = Game.new((60 + Int(columns) % 100, 10 + Int(rows) % 50))
+  for key in keys.first_items(30) {
+    at = key % choices.size
+    expect not game.press(choices[at..at + 1]).text().is_blank()
+  }
 }
