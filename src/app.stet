@@ -97,6 +97,8 @@ fn App.mark_note(edit self) {
   }
 
   if other_end == @cursor.note { return }
+
+  // allow(slow-guard): It looks through two lanes, once for each claim.
   verdict = @hunt.judge(other_end, @cursor.note)
   if verdict is :found(_) { @notes_to_light = note_count }
   @notice = :verdict(verdict)

@@ -26,9 +26,10 @@ fn random_piece_number() -> u32 { u32(1 + Random.below(99_999)) }
 // Takes over the terminal, runs the view until it ends, and then puts the terminal back.
 fn run_on_screen(edit app: App) -> ui.Ending {
   options = ui.Options { uses_mouse: false, uses_alt: false }
+  has_color = terminal.palette(:output) is :ansi16 | :ansi256 | :true_color
   (ending, received) = terminal.full_screen(time_to_stop, screen => with ScreenIo = screen.io() {
     ui.run(edit app, options, (edit draft, edit provider) => with ui.View = edit provider {
-      view.show(edit draft)
+      view.show(edit draft, has_color)
     })
   })
 

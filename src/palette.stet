@@ -10,18 +10,19 @@ pub const stripe = Color.numbered(233)
 pub const cursor_beam = Color.numbered(238)
 pub const selection = Color.numbered(235)
 
-// The colors of a note's bar, of the seam that may end it, and of its haze.
-pub data Shades { bar: u8, seam: u8, haze: u8 }
+// The colors of a note's bar, and of its seam or its haze. Each pair stays two different colors
+// when it's reduced for a terminal that only has sixteen.
+pub data Shades { bar: u8, faint: u8 }
 
-pub const cursor = Shades { bar: 231, seam: 248, haze: 231 }
-pub const mark = Shades { bar: 202, seam: 130, haze: 202 }
-pub const gold = Shades { bar: 220, seam: 136, haze: 178 }
+pub const cursor = Shades { bar: 231, faint: 244 }
+pub const mark = Shades { bar: 202, faint: 88 }
+pub const gold = Shades { bar: 220, faint: 100 }
 
 pub table shades_of(voice: Voice) -> Shades {
-  :soprano => Shades { bar: 44, seam: 30, haze: 23 }
-  :alto    => Shades { bar: 205, seam: 125, haze: 53 }
-  :tenor   => Shades { bar: 71, seam: 28, haze: 22 }
-  :bass    => Shades { bar: 69, seam: 25, haze: 18 }
+  :soprano => Shades { bar: 44, faint: 23 }
+  :alto    => Shades { bar: 207, faint: 53 }
+  :tenor   => Shades { bar: 83, faint: 22 }
+  :bass    => Shades { bar: 69, faint: 18 }
 }
 
 pub fn ink(color: Color) -> Style { Style { color, background: night } }

@@ -1,5 +1,5 @@
 // Painting the piano roll, with its ruler and its pitch names.
-import extra/tui { Color, Frame, Style }
+import extra/tui { Color, Frame }
 import ./app { App }
 import ./camera { Camera }
 import ./disguise
@@ -7,6 +7,7 @@ import ./palette { Shades, ink }
 import ./piece {
   Note, Pitch, Voice, bar_count, pitch_count, pitch_name, ticks_per_bar, total_ticks,
 }
+import ./pixels { Pixel }
 import ./planting { register }
 import ./roll
 
@@ -49,35 +50,27 @@ fn backdrop(app: App, column: Int) -> Color {
   if is_striped { palette.stripe } else { palette.night }
 }
 
-fn shades(app: App, note: Note) -> Shades {
+// Returns the note's colors if it's picked out from its voice.
+fn highlight(app: App, note: Note) -> Shades? {
   if app.mark == note { return palette.mark }
   if app.is_lit(note) { return palette.gold }
-  if note == app.cursor.note { palette.cursor } else { palette.shades_of(note.voice) }
+  if note == app.cursor.note { palette.cursor } else { none }
 }
 
-// Returns the color of the note at this place, if there is one.
-fn pixel(app: App, pitch: Pitch, column: Int) -> Color? {
+fn pixel(app: App, pitch: Pitch, column: Int) -> Pixel {
   // The cursor shows even where its note is lost in the haze.
   if pitch == app.cursor.note.pitch and column == app.camera.column_of(app.cursor.tick) {
-    return :numbered(palette.cursor.bar)
+    return :cursor
   }
 
   match roll.cell(app.hunt.piece, app.camera, pitch, column) {
-    :empty => none
-    :haze(note) => :numbered(shades(app, note).haze)
-    :bar(note) => :numbered(shades(app, note).bar)
-    :seam(note) => :numbered(shades(app, note).seam)
-  }
-}
-
-// Returns the character and the style that show two pixels, one above the other.
-fn glyph(upper: Color?, lower: Color?, background: Color) -> (Str, Style) {
-  match (upper, lower) {
-    (none, none) => (" ", Style { background })
-    (some(color), none) => ("▀", Style { color, background })
-    (none, some(color)) => ("▄", Style { color, background })
-    (some(color), some(other)) if color == other => ("█", Style { color, background })
-    (some(color), some(other)) => ("▀", Style { color, background: other })
+    :empty => :blank
+    :haze(note) | :seam(note) => :faint(highlight(app, note) else palette.shades_of(note.voice))
+    :bar(note) => if highlight(app, note) is some(shades) {
+      :highlighted(shades)
+    } else {
+      :solid(palette.shades_of(note.voice))
+    }
   }
 }
 
@@ -88,7 +81,7 @@ fn rows_hidden_above(rows: Int, voice: Voice) -> Int {
   (middle_row - rows / 2).clamp(0, max(pitch_count / 2 - rows, 0))
 }
 
-pub fn draw(edit frame: Frame, top: Int, rows: Int, app: App) {
+pub fn draw(edit frame: Frame, top: Int, rows: Int, app: App, has_color: Bool) {
   pitches_per_row = if rows == pitch_count { 1 } else { 2 }
   hidden = rows_hidden_above(rows, app.cursor.note.voice)
   for row in 0..rows {
@@ -101,8 +94,13 @@ pub fn draw(edit frame: Frame, top: Int, rows: Int, app: App) {
     }
 
     for column in 0..app.camera.columns {
-      (text, style) =
-        glyph(pixel(app, upper, column), pixel(app, lower, column), backdrop(app, column))
+      (above, below) = (pixel(app, upper, column), pixel(app, lower, column))
+      (text, style) = if has_color {
+        pixels.in_color(above, below, backdrop(app, column))
+      } else {
+        pixels.without_color(above, below)
+      }
+
       frame.put(gutter + column, top + row, text, style)
     }
   }

@@ -50,7 +50,7 @@ const help_lines = [
 ]
 
 // This runs again after every key or timer.
-pub fn show(edit app: App) {
+pub fn show(edit app: App, has_color: Bool) {
   ui.with_size((columns, rows) => {
     if columns < min_columns or rows < min_rows {
       ui.text("Please enlarge the terminal to {min_columns} by {min_rows}, or press q to quit.")
@@ -67,7 +67,7 @@ pub fn show(edit app: App) {
       true
     })
 
-    ui.canvas((edit frame) => draw(edit frame, app))
+    ui.canvas((edit frame) => draw(edit frame, app, has_color))
   })
 
   if app.notes_to_light > 0 and ui.every("lighting", lighting_beat) { app.light_next_note() }
@@ -83,23 +83,23 @@ fn press(edit app: App, key: Key) {
   if app.has_quit { ui.quit() }
 }
 
-fn draw(edit frame: Frame, app: App) {
+fn draw(edit frame: Frame, app: App, has_color: Bool) {
   for row in 0..frame.rows {
     frame.put(0, row, " ".repeat(frame.columns), ink(palette.text))
   }
 
-  if app.notice == :help { draw_help(edit frame) } else { draw_hunt(edit frame, app) }
+  if app.notice == :help { draw_help(edit frame) } else { draw_hunt(edit frame, app, has_color) }
   status.draw(edit frame, frame.rows - 2, app)
   frame.put(0, frame.rows - 1, key_line, ink(palette.quiet))
 }
 
-fn draw_hunt(edit frame: Frame, app: App) {
+fn draw_hunt(edit frame: Frame, app: App, has_color: Bool) {
   progress.draw_title(edit frame, 0, app)
   cards.draw(edit frame, 1, app.hunt.tune)
 
   roll_rows = roll_view.rows_within(frame.rows - roll_top - rows_below_roll)
   roll_view.draw_ruler(edit frame, roll_top - 1, app)
-  roll_view.draw(edit frame, roll_top, roll_rows, app)
+  roll_view.draw(edit frame, roll_top, roll_rows, app, has_color)
   roll_view.draw_names(edit frame, roll_top + roll_rows, app)
 
   // Any rows that are left over list the finds.

@@ -3,7 +3,7 @@
 const right = "\x1b[C"
 const down = "\x1b[B"
 
-type Game { app: App, session: ui.Session }
+type Game { app: App, session: ui.Session, has_color: Bool = true }
 
 fn Game.new(size: (Int, Int) = (80, 24), piece_number: u32 = 1) -> Game {
   Game { app: App.new(piece_number), session: ui.Session.new(size) }
@@ -11,7 +11,7 @@ fn Game.new(size: (Int, Int) = (80, 24), piece_number: u32 = 1) -> Game {
 
 fn Game.press(edit self, keys: Str) -> Frame {
   @session.send_keys(keys, uses_alt: false)
-  @session.render((edit provider) => with ui.View = edit provider { show(edit @app) })
+  @session.render((edit provider) => with ui.View = edit provider { show(edit @app, @has_color) })
 }
 
 fn screen_after(keys: Str, size: (Int, Int) = (80, 24)) -> Text {
@@ -137,4 +137,10 @@ test "any keys on any size of screen can be drawn" (keys: List<u8>, columns: u8,
     at = key % choices.size
     expect not game.press(choices[at..at + 1]).text().is_blank()
   }
+}
+
+test "without color, the cursor and the haze have their own characters" {
+  var game = Game { ..Game.new(), has_color: false }
+  near = game.press("").text()
+  expect near.count("●") == 1 and game.press("-----").text().count("░") > near.count("░") + 100
 }
