@@ -8,6 +8,9 @@ import ./roll
 import ./sighting { Sighting }
 import ./tune { note_count }
 
+// A tip puts the cursor on this note of a sighting.
+const middle = note_count / 2
+
 pub type Action =
   | next_note
   | previous_note
@@ -106,7 +109,6 @@ fn App.mark_note(edit self) {
 
 // Shows the whole of the nearest sighting that's still hidden, with the cursor in the middle of it.
 fn App.give_tip(edit self) {
-  middle = note_count / 2
   hidden = @sightings.filter(found => not @hunt.has_found(found.notes))
   nearest = hidden.min_by(found => (found.notes[middle].start - @cursor.tick).abs()) else {
     @notice = :nothing_left
@@ -114,10 +116,14 @@ fn App.give_tip(edit self) {
   }
 
   @hunt.tip_off(nearest)
-  @cursor = cursor.on(nearest.notes[middle])
-  @camera = roll.best_view(nearest, @camera.columns)
+  @show_sighting(nearest)
   @mark = none
   @notice = :tip(nearest)
+}
+
+pub fn App.show_sighting(edit self, found: Sighting) {
+  @cursor = cursor.on(found.notes[middle])
+  @camera = roll.best_view(found, @camera.columns)
 }
 
 pub fn App.light_next_note(edit self) {

@@ -49,7 +49,7 @@ pub fn name_with_voices(found: Sighting) -> Text {
 }
 
 pub fn points(found: Sighting) -> Int {
-  claim result > 0
+  claim result >= points_for_a_find
 
   points_for_a_find + points_for_each_change * changes(found).size
 }

@@ -27,6 +27,8 @@ pub fn Hunt.new(take piece: Piece, tune: Tune) -> Hunt { Hunt { piece, tune } }
 
 // A sighting that she was tipped off about is worth half as much.
 pub fn Hunt.points(self, find: Sighting) -> Int {
+  claim result > 0
+
   if @tipped.has(find) { disguise.points(find) / 2 } else { disguise.points(find) }
 }
 
