@@ -62,3 +62,17 @@ test "a player who follows the tips sees each sighting whole, and finds them all
   app.act(:tip)
   expect app.is_complete() and app.notice == :nothing_left
 }
+
+test "a sighting that nobody planted is counted in the total, and scores" {
+  planted = composer.compose(23).planted
+  var app = App.new(23)
+  accident = app.sightings.first_where(found => not planted.has(found))
+    else panic("piece 23 no longer has an accident, so choose another")
+  expect app.sightings.size == 25
+  for end in [accident.first(), accident.last()] {
+    app.walk_to(end)
+    app.act(:mark)
+  }
+
+  expect app.notice == :verdict(:found(accident)) and app.hunt.score() == 20
+}

@@ -1,3 +1,4 @@
+import ./composer
 import ./helpers { melody, piece_of, plain_statement, sample_tune }
 
 fn form_of(notes: [Note]) -> Form? {
@@ -63,4 +64,43 @@ test "two sightings that share a note are both listed" {
   backward = melody(48, [11, 13, 12, 13, 14, 15, 14, 10], [16, 8, 8, 4, 4, 4, 12, 8])
   expect all(piece_of(upright + backward[1..]), sample_tune())
     == [Sighting { form: :upright, notes: upright }, Sighting { form: :backward, notes: backward }]
+}
+
+// A plain model, from the spec's words. It grows every chain of notes that follow one another, and
+// keeps those in which each note has the right interval from the one before, and the right ratio.
+fn model_passages(notes: [Note], tune: Tune) -> Set<List<Note>> {
+  var starting_at = Map<Int, List<Note>>(), passages = Set<List<Note>>()
+  for note in notes { starting_at.get_or_insert(note.start, []).push(note) }
+  for steps in [copy tune.steps[..], tune.steps.reversed()] {
+    for direction in [1, -1] {
+      var chains = notes.map(note => List.filled(1, note))
+      for at in 1..8 {
+        var longer = List<List<Note>>()
+        for chain in chains {
+          before = chain[at - 1]
+          for note in starting_at.get(before.start + before.length) else continue {
+            interval = direction * (steps[at].height - steps[at - 1].height)
+            if note.pitch - before.pitch == interval
+                and note.length * steps[at - 1].units == before.length * steps[at].units {
+              longer.push(chain + [note])
+            }
+          }
+        }
+
+        chains = longer
+      }
+
+      passages.extend(chains)
+    }
+  }
+
+  passages
+}
+
+test "the list of a piece's sightings has just what the model finds, once each" (number: u32) {
+  set_time_limit(120s)
+  composition = composer.compose(each(number, 23))
+  listed = all(composition.piece, composition.tune).map(found => found.notes)
+  expected = model_passages(composition.piece.notes(), composition.tune)
+  expect Set.of(listed) == expected and listed.size == expected.size
 }
