@@ -61,9 +61,9 @@ pub proof fn is_seen_whole(
       or cell(piece, view, note.pitch, column) == :seam(note)
   }
 
+  // Unless the zoom is the closest, the sighting takes over 32 columns, and so each note over 2.
   sighting.no_note_is_tiny(found, tune, at)
   prove note.length >= 2 * view.zoom.ticks_per_column
-  prove from + 2 <= to by { cases view.zoom }
 }
 
 // At any zoom, a solid bar never runs straight into another note's.

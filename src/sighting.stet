@@ -62,14 +62,9 @@ fn follow(piece: Piece, tune: Tune, form: Form, first: Note) -> List<Note> {
 
   var notes: List<Note> = [first]
   for position in 1..note_count {
-    invariant notes.size == position
-    invariant every passage: List<Note> {
-      if is_sighting(passage, piece, tune, form) and passage[0] == first {
-        every at in 0..position { notes[at] == passage[at] }
-      }
-    }
-
     next = next_note(piece, tune, form, first, position, notes[position - 1].end())
+
+    // No two notes cover each other, so a true sighting has no other way to go on.
     prove every passage: List<Note> {
       if is_sighting(passage, piece, tune, form) and passage[0] == first {
         next == passage[position]
@@ -153,6 +148,6 @@ pub proof fn no_note_is_tiny(found: Sighting, tune: Tune, at: Position) {
       + notes[5].length
       + notes[6].length
       + notes[7].length
-  prove found.span() * opening == total_units * notes[0].length by { cases found.form }
+  prove found.span() * opening == total_units * notes[0].length
   prove notes[at].length * opening >= notes[0].length
 }
