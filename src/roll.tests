@@ -40,3 +40,16 @@ test "each planted tune has eight separate bars in its best view" (number: u32) 
     }
   }
 }
+
+test "quick tunes show only up close, and the giant only from far away" {
+  composition = composer.compose(1)
+  for found in composition.planted {
+    zooms = Zoom.all.filter(zoom => {
+      view = Camera { zoom, left: 0, columns: 77 }
+      found.span() <= view.tick_at(view.columns) and found.notes.all(note => is_legible(note, view))
+    })
+
+    if found.span() == 32 { expect zooms == [:thirty_second, :sixteenth] }
+    if found.first().voice is :bass { expect zooms == [:two_bars, :four_bars] }
+  }
+}
