@@ -12,3 +12,17 @@
 4. I can see every planted tune whole at some zoom, with its notes distinct.
 5. A find is named for the disguise that it really has.
 6. Every piece has thousands of notes, with the tune hidden throughout: upside down, backward, quick, stretched, shared, and once over a hundred bars in the bass.
+
+## Other rules that a player would notice
+- A piece has 256 bars, with 24 planted tunes and six decoys. A decoy has one wrong inner note.
+- A refused claim whose two ends suit the tune says which note is the first wrong one.
+- The total in the title includes accidental sightings. About one piece in twenty has one, as when another voice happens to supply a decoy's missing note.
+- Two sightings that share some notes both score. Two voices never sound the same pitch at once, so one passage can't be claimed again in another voice.
+- A tune's first and last notes differ in pitch and in length, so a sighting has just one form.
+- Moving the tune to another pitch isn't named, and earns no points. Half points are rounded down.
+- Marking the same note twice takes the mark back, and so does a tip.
+- From far away, the cursor skips haze that's in its own column, but never a bar.
+- With 39 rows or more, each pitch has a row. With fewer, two pitches share a row, and below 24 the roll shows the pitches around the cursor's voice. Spare rows list the latest finds.
+- Under NO_COLOR the voices look alike, and finds are brighter than the other notes.
+- Nothing is saved, so q asks first if an unfinished hunt has finds. The score is printed on the way out. Ctrl-C leaves at once, with exit code 130.
+- There's no sound.
