@@ -16,7 +16,7 @@
 ## Other rules that a player would notice
 - A piece has 256 bars, with 24 planted tunes and six decoys. A decoy has one wrong inner note.
 - A refused claim whose two ends suit the tune says which note is the first wrong one.
-- The total in the title includes accidental sightings. About one piece in twenty has one, as when another voice happens to supply a decoy's missing note.
+- The total in the title includes accidental sightings. About one piece in twenty has one.
 - Two sightings that share some notes both score. Two voices never sound the same pitch at once, so one passage can't be claimed again in another voice.
 - A tune's first and last notes differ in pitch and in length, so a sighting has just one form.
 - Moving the tune to another pitch isn't named, and earns no points. Half points are rounded down.

@@ -1,12 +1,9 @@
 // What the tests of several modules share.
-import arrays
 import ./piece { Note, Piece }
-import ./tune { Height, Step, Tune, Units }
+import ./tune { Tune }
 
 pub fn sample_tune() -> Tune {
-  heights: [Height; 8] = [0, 4, 5, 4, 3, 2, 3, 1]
-  units: [Units; 8] = [2, 3, 1, 1, 1, 2, 2, 4]
-  Tune { steps: arrays.filled_by(at => Step { height: heights[at], units: units[at] }) }
+  tune.from_parts([0, 4, 5, 4, 3, 2, 3, 1], [2, 3, 1, 1, 1, 2, 2, 4])
 }
 
 // Returns alto notes that follow one another from `start`.

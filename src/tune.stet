@@ -1,5 +1,4 @@
 // The tune, and the four ways round that it can be played.
-import arrays
 import random { Rng }
 
 pub const note_count = 8
@@ -64,13 +63,19 @@ fn is_memorable(heights: [Height; note_count]) -> Bool {
     and distances.count(distance => distance > 2) <= 1
 }
 
+pub fn from_parts(heights: [Height; note_count], rhythm: [Units; note_count]) -> Tune {
+  var steps = [Step { height: 0, units: 1 }; note_count]
+  for at in 0..note_count { steps[at] = Step { height: heights[at], units: rhythm[at] } }
+  Tune { steps }
+}
+
 pub fn invent(edit rng: Rng) -> Tune {
   loop {
     var rhythm = rhythms[rng.below(rhythms.size)], heights: [Height; note_count] = [0; note_count]
     rng.shuffle(edit rhythm)
     for edit height in heights { height = rng.between(0, max_height) }
     if is_memorable(heights) and heights[0] != heights[7] and rhythm[0] != rhythm[7] {
-      return Tune { steps: arrays.filled_by(at => Step { height: heights[at], units: rhythm[at] }) }
+      return from_parts(heights, rhythm)
     }
   }
 }
