@@ -1,3 +1,5 @@
+import ./helpers { walk_to }
+
 fn after(actions: [Action]) -> App {
   var app = App.new(1)
   app.resize(76)
@@ -33,15 +35,6 @@ test "the cursor is always on the screen, and on a note of the piece" (
   }
 }
 
-// Takes the cursor to a note, as a player would.
-fn App.walk_to(edit self, target: Note) {
-  while Int(@cursor.note.voice) < Int(target.voice) { @act(:voice_above) }
-  while Int(@cursor.note.voice) > Int(target.voice) { @act(:voice_below) }
-  while @cursor.note.start < target.start { @act(:next_note) }
-  while @cursor.note.start > target.start { @act(:previous_note) }
-  expect @cursor.note == target
-}
-
 test "a player who follows the tips sees each sighting whole, and finds them all" (number: u32) {
   set_time_limit(120s)
   var app = App.new(number)
@@ -52,7 +45,7 @@ test "a player who follows the tips sees each sighting whole, and finds them all
     expect app.camera.column_of(hidden.first().start) >= 0
     expect app.camera.column_of(hidden.last().end()) <= app.camera.columns
     for end in [hidden.first(), hidden.last()] {
-      app.walk_to(end)
+      walk_to(edit app, end)
       app.act(:mark)
     }
 
@@ -70,7 +63,7 @@ test "a sighting that nobody planted is counted in the total, and scores" {
     else panic("piece 23 no longer has an accident, so choose another")
   expect app.sightings.size == 25
   for end in [accident.first(), accident.last()] {
-    app.walk_to(end)
+    walk_to(edit app, end)
     app.act(:mark)
   }
 

@@ -1,4 +1,5 @@
 // What the tests of several modules share.
+import ./app { App }
 import ./piece { Note, Piece }
 import ./tune { Tune }
 
@@ -26,4 +27,13 @@ pub fn piece_of(notes: [Note]) -> Piece {
   var piece = Piece.new()
   for note in notes { expect piece.add(note) }
   piece
+}
+
+// Takes the cursor to a note, as a player would.
+pub fn walk_to(edit app: App, target: Note) {
+  while Int(app.cursor.note.voice) < Int(target.voice) { app.act(:voice_above) }
+  while Int(app.cursor.note.voice) > Int(target.voice) { app.act(:voice_below) }
+  while app.cursor.note.start < target.start { app.act(:next_note) }
+  while app.cursor.note.start > target.start { app.act(:previous_note) }
+  expect app.cursor.note == target
 }

@@ -1,6 +1,9 @@
 // A Session runs the view with no terminal.
 
-import ./piece
+import colors { ColorSupport }
+import ./helpers { walk_to }
+import ./screen_reader
+import ./sighting { Sighting }
 
 const right = "\x1b[C"
 const down = "\x1b[B"
@@ -147,57 +150,39 @@ test "without color, the cursor and the haze have their own characters" {
   expect near.count("●") == 1 and game.press("-----").text().count("░") > near.count("░") + 100
 }
 
-// Reads the roll back from the screen. Returns a string for each pitch that's shown, from the top,
-// with # wherever a bar is drawn at its full strength.
-fn bars_on_screen(frame: Frame) -> List<Text> {
-  voices = piece.Voice.all.map(voice => palette.shades_of(voice).bar)
-  bar_colors = (voices + [palette.cursor.bar]).map(number => tui.Color.numbered(number))
-  rows = roll_view.rows_within(frame.rows - roll_top - rows_below_roll)
-  var lanes = List<Text>()
-  for runs in frame.runs()[roll_top..roll_top + rows] {
-    var upper = "", lower = ""
-    for run in runs {
-      for char in run.text.chars {
-        (ink_color, paper) = (run.style.color, run.style.background)
-        upper.add(
-          if bar_colors.has(if char is '▀' | '█' { ink_color } else { paper }) { "#" } else { " " }
-        )
-        lower.add(
-          if bar_colors.has(if char is '▄' | '█' { ink_color } else { paper }) { "#" } else { " " }
-        )
-      }
-    }
-
-    lanes.push(upper[roll_view.gutter..])
-    if rows < piece.pitch_count { lanes.push(lower[roll_view.gutter..]) }
+// Returns whether the sighting is whole on the screen with its notes apart, in 256 colors, in
+// sixteen and under NO_COLOR.
+fn Game.shows_whole(edit self, found: Sighting) -> Bool {
+  for support in [ColorSupport.no_color, :ansi16, :ansi256] {
+    @has_color = support != :no_color
+    frame = @press("")
+    rows = roll_view.rows_within(frame.rows - roll_top - rows_below_roll)
+    roll = frame.runs()[roll_top..roll_top + rows]
+    if not screen_reader.shows_whole(roll, support, found.notes, @app) { return false }
   }
 
-  lanes
+  true
 }
 
-// Returns whether the notes are drawn as separate bars of the right lengths, with `top_pitch` in
-// the first lane.
-fn has_bars(lanes: [Text], top_pitch: Int, notes: [piece.Note], app: App) -> Bool {
-  notes.all(note => {
-    lane = lanes.get(top_pitch - note.pitch) else return false
-    (from, to) = (app.camera.column_of(note.start), app.camera.column_of(note.end()))
-    padded = " {lane} "
-    0 <= from
-      and from + 2 <= to <= lane.size
-      and padded[from..to].trim_end() == " " + "#".repeat(to - from - 1)
-      and padded[to..to + 2] != "##"
-  })
-}
-
-test "every sighting is painted whole, with its notes apart, on small and large screens" {
+test "every sighting is painted whole, with its notes apart, while hidden, marked and lit" {
   set_time_limit(120s)
   var game = Game.new(each((72, 16), (80, 23), (80, 24), (140, 45)), u32(each(1..4)))
   _ = game.press("")
   for found in copy game.app.sightings {
     game.app.show_sighting(found)
-    lanes = bars_on_screen(game.press(""))
-    expect List
-      .filled_by(piece.pitch_count, pitch => pitch)
-      .any(top => has_bars(lanes, top, found.notes, game.app))
+    expect game.shows_whole(found)
+    for end in [found.first(), found.last()] {
+      walk_to(edit game.app, end)
+      game.app.act(:mark)
+      game.app.show_sighting(found)
+
+      // After the second mark, this leaves it half lit.
+      for _ in 0..4 { game.app.light_next_note() }
+      expect game.shows_whole(found)
+    }
+
+    for _ in 0..4 { game.app.light_next_note() }
+    expect found.notes.all(note => game.app.is_lit(note))
+    expect game.shows_whole(found)
   }
 }
