@@ -1,8 +1,8 @@
 // The piano roll: what can be seen of the piece at each pitch, in each column of the screen.
-import ./camera { Camera, Columns, framing }
+import ./camera { Camera, Columns, Zoom, framing }
 import ./piece { Note, Piece, Pitch }
 import ./sighting { Sighting, is_sighting }
-import ./tune { Tune }
+import ./tune { Tune, total_units }
 
 pub type Cell =
   | empty
@@ -36,6 +36,16 @@ pub fn cell(piece: Piece, camera: Camera, pitch: Pitch, column: Int) -> Cell {
 
 pub fn best_view(found: Sighting, columns: Columns) -> Camera {
   framing(found.first().start, found.last().end(), columns)
+}
+
+// The camera keeps room on either side of the cursor, so stepping along a sighting that's wider
+// than this may push its first note off the smallest screen, or leave its last one unfinished.
+pub const max_walk_columns = 48
+
+pub fn suits_a_walk(zoom: Zoom, found: Sighting) -> Bool {
+  2 * total_units * zoom.ticks_per_column
+    <= found.span()
+    <= max_walk_columns * zoom.ticks_per_column
 }
 
 // In its best view, each note of any sighting is wholly on the screen. It's a solid bar from its

@@ -1,7 +1,11 @@
 // A Session runs the view with no terminal.
 
 import colors { ColorSupport }
+import ./composer
+import ./disguise
 import ./helpers { walk_to }
+import ./piece { Note }
+import ./roll
 import ./screen_reader
 import ./sighting { Sighting }
 
@@ -157,8 +161,8 @@ fn Game.shows_whole(edit self, found: Sighting) -> Bool {
     @has_color = support != :no_color
     frame = @press("")
     rows = roll_view.rows_within(frame.rows - roll_top - rows_below_roll)
-    roll = frame.runs()[roll_top..roll_top + rows]
-    if not screen_reader.shows_whole(roll, support, found.notes, @app) { return false }
+    painted = frame.runs()[roll_top..roll_top + rows]
+    if not screen_reader.shows_whole(painted, support, found.notes, @app) { return false }
   }
 
   true
@@ -185,4 +189,64 @@ test "every sighting is painted whole, with its notes apart, while hidden, marke
     expect found.notes.all(note => game.app.is_lit(note))
     expect game.shows_whole(found)
   }
+}
+
+// This is quicker than `press`, since it paints nothing.
+fn Game.tap(edit self, key: Char) { @app.act(action_for(:char(key)) else panic("no such key")) }
+
+// Takes the cursor to a note. It scrolls while that's more than a screen away.
+fn Game.go_to(edit self, target: Note) {
+  while @app.cursor.note != target {
+    voices_up = Int(target.voice) - Int(@app.cursor.note.voice)
+    is_far = (target.start - @app.cursor.tick).abs()
+      > @app.camera.columns * @app.camera.zoom.ticks_per_column
+    if voices_up != 0 {
+      @tap(if voices_up > 0 { 'k' } else { 'j' })
+    } else if @app.cursor.note.start < target.start {
+      @tap(if is_far { ']' } else { 'l' })
+    } else {
+      @tap(if is_far { '[' } else { 'h' })
+    }
+  }
+}
+
+// Zooms to suit the sighting, and then steps along it from its first note to its last.
+fn Game.look_at(edit self, found: Sighting) {
+  while @app.camera.zoom.closer() is not none { @tap('+') }
+  while not roll.suits_a_walk(@app.camera.zoom, found) {
+    expect @app.camera.zoom.farther() is not none
+    @tap('-')
+  }
+
+  for note in found.notes { @go_to(note) }
+}
+
+fn find_planted_by_keys(size: (Int, Int), piece_number: u32) {
+  var game = Game.new(size, piece_number)
+  _ = game.press("")
+  planted = composer.compose(piece_number).planted.sorted_by(found => found.first().start)
+  for found in planted {
+    game.look_at(found)
+    expect game.shows_whole(found)
+
+    game.tap(' ')
+    game.go_to(found.first())
+    game.tap(' ')
+    expect game.app.notice == :verdict(:found(found))
+  }
+
+  // She took no tip, so nothing was halved.
+  expect game.app.hunt.score() == planted.sum(found => disguise.points(found))
+}
+
+test "on the smallest screen, the keys show each planted tune whole with no tip" (number: u32) {
+  set_time_limit(120s)
+  find_planted_by_keys((72, 16), number)
+}
+
+// In piece 288, a tune of six bars ends on a short note whose pitch comes again at once. One zoom
+// farther out, that note is only a seam.
+test "on screens of other sizes too, the keys show each planted tune whole with no tip" {
+  set_time_limit(120s)
+  find_planted_by_keys(each((72, 16), (73, 17), (80, 23), (80, 24), (72, 39), (140, 45)), 288)
 }
