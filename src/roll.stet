@@ -1,8 +1,8 @@
 // The piano roll: what can be seen of the piece at each pitch, in each column of the screen.
 import ./camera { Camera, Columns, Zoom, framing }
 import ./piece { Note, Piece, Pitch }
-import ./sighting { Sighting, is_sighting }
-import ./tune { Tune, total_units }
+import ./sighting { Sighting, is_sighting, plays }
+import ./tune { Position, Tune, total_units }
 
 pub type Cell =
   | empty
@@ -42,6 +42,9 @@ pub fn best_view(found: Sighting, columns: Columns) -> Camera {
 // than this may push its first note off the smallest screen, or leave its last one unfinished.
 pub const max_walk_columns = 48
 
+// The width of the roll on the smallest screen.
+pub const narrowest = 69
+
 pub fn suits_a_walk(zoom: Zoom, found: Sighting) -> Bool {
   2 * total_units * zoom.ticks_per_column
     <= found.span()
@@ -72,8 +75,47 @@ pub proof fn is_seen_whole(
   }
 
   // Unless the zoom is the closest, the sighting takes over 32 columns, and so each note over 2.
-  sighting.no_note_is_tiny(found, tune, at)
+  sighting.no_note_is_tiny_or_huge(found, tune, at)
   prove note.length >= 2 * view.zoom.ticks_per_column
+}
+
+// She needs no tip to see it. With the cursor anywhere in the sighting, the camera keeps its start
+// on the screen, and with the cursor in its last note, every note is there and two columns wide.
+pub proof fn is_seen_whole_after_a_walk(
+  found: Sighting,
+  tune: Tune,
+  before: Camera,
+  tick: Size,
+  at: Position,
+) {
+  require plays(found.notes, tune, found.form), suits_a_walk(before.zoom, found)
+  require before.columns >= narrowest, before.column_of(found.first().start) >= 0
+  require found.first().start <= tick < found.last().end()
+
+  spec view = before.following(tick)
+  spec from = view.column_of(found.notes[at].start)
+  spec to = view.column_of(found.notes[at].end())
+  claim view.zoom == before.zoom and view.columns == before.columns
+  claim 0 <= from and from + 2 <= to
+  claim if tick >= found.last().start { to <= view.columns }
+
+  // Each note takes at least two columns, and the last takes no more than the camera's margin.
+  sighting.no_note_is_tiny_or_huge(found, tune, at)
+  sighting.no_note_is_tiny_or_huge(found, tune, 7)
+  prove found.notes[at].length >= 2 * view.zoom.ticks_per_column
+  prove found.last().length <= 12 * view.zoom.ticks_per_column
+  prove found.first().start <= found.notes[at].start and found.notes[at].end() <= found.last().end()
+}
+
+// In any view, a note that's two columns wide is a solid bar, apart from a seam in its last column.
+pub proof fn wide_note_is_a_bar(piece: Piece, view: Camera, note: Note, column: Int) {
+  spec from = view.column_of(note.start)
+  spec to = view.column_of(note.end())
+
+  require piece.has(note), from + 2 <= to, from <= column < to
+
+  spec shown = cell(piece, view, note.pitch, column)
+  claim shown == :bar(note) or (column == to - 1 and shown == :seam(note))
 }
 
 // At any zoom, a solid bar never runs straight into another note's.

@@ -76,6 +76,14 @@ fn pixel(app: App, pitch: Pitch, column: Int) -> Pixel {
 
 // If the rows can't hold every pitch, they're centered on the cursor's voice.
 fn rows_hidden_above(rows: Int, voice: Voice) -> Int {
+  // They hold all of its register, and the step beyond it that a shared tune may take.
+  spec top = pitch_count - 1 - 2 * result
+  claim if rows >= min_rows {
+    every pitch in 0..pitch_count {
+      if register(voice).0 - 1 <= pitch <= register(voice).1 + 1 { top - 2 * rows < pitch <= top }
+    }
+  }
+
   (low, high) = register(voice)
   middle_row = (pitch_count - 1 - (low + high) / 2) / 2
   (middle_row - rows / 2).clamp(0, max(pitch_count / 2 - rows, 0))

@@ -132,10 +132,11 @@ pub fn all(piece: Piece, tune: Tune) -> List<Sighting> {
   sightings
 }
 
-// Each note takes at least a sixteenth of a sighting's time.
-pub proof fn no_note_is_tiny(found: Sighting, tune: Tune, at: Position) {
+// Each note takes at least a sixteenth of a sighting's time, and at most a quarter.
+pub proof fn no_note_is_tiny_or_huge(found: Sighting, tune: Tune, at: Position) {
   require plays(found.notes, tune, found.form)
   claim 0 < found.span() <= total_units * found.notes[at].length
+  claim 4 * found.notes[at].length <= found.span()
 
   spec notes = found.notes
   spec opening = tune.step(found.form, 0).units
@@ -148,6 +149,6 @@ pub proof fn no_note_is_tiny(found: Sighting, tune: Tune, at: Position) {
       + notes[5].length
       + notes[6].length
       + notes[7].length
-  prove found.span() * opening == total_units * notes[0].length
-  prove notes[at].length * opening >= notes[0].length
+  prove found.span() * opening == total_units * notes[0].length by { cases opening }
+  prove notes[0].length <= notes[at].length * opening <= 4 * notes[0].length
 }

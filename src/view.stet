@@ -5,6 +5,7 @@ import ./app { Action, App }
 import ./cards
 import ./palette { ink }
 import ./progress
+import ./roll
 import ./roll_view
 import ./status
 
@@ -13,6 +14,9 @@ const roll_top = 2 + cards.rows
 const rows_below_roll = 3
 const min_rows = roll_top + roll_view.min_rows + rows_below_roll
 const min_columns = cards.min_columns
+
+// The smallest screen is as wide as the proofs about the roll suppose.
+claim min_columns - roll_view.gutter >= roll.narrowest
 
 table action_for(key: Key) -> Action? {
   :right or :char('l')                   => :next_note
