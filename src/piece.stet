@@ -33,6 +33,9 @@ pub type Piece { pub readonly lanes: List<List<Note>> }
     every note in lane { note.pitch == pitch }
   }
 
+  // No note is there twice.
+  claim every lane in @lanes { lane.all_distinct(note => note) }
+
   // No note covers another, even in a different voice.
   claim every lane in @lanes {
     every a in lane {
@@ -68,7 +71,21 @@ pub fn Piece.note_at(self, pitch: Pitch, tick: Int) -> Note? {
   @lanes[pitch].first_where(note => note.start <= tick < note.end())
 }
 
-pub fn Piece.notes(self) -> List<Note> { @lanes.flat_map(lane => lane) }
+pub fn Piece.notes(self) -> List<Note> {
+  claim every note: Note { result.has(note) == @has(note) }
+  claim result.all_distinct(note => note)
+
+  var notes = List<Note>()
+  for pitch, lane in @lanes {
+    invariant notes.all_distinct(note => note)
+    invariant every note: Note { notes.has(note) == (note.pitch < pitch and @has(note)) }
+
+    prove every earlier in notes { earlier.pitch < pitch }
+    notes.extend(lane)
+  }
+
+  notes
+}
 
 // Returns one voice's notes in order of time.
 pub fn Piece.line(self, voice: Voice) -> List<Note> {

@@ -117,19 +117,80 @@ pub fn near_miss(piece: Piece, tune: Tune, first: Note, last: Note) -> Position?
   Position.of(follow(piece, tune, form, first).size)
 }
 
-// Returns every sighting in the piece, planted or not, in order of time.
-pub fn all(piece: Piece, tune: Tune) -> List<Sighting> {
-  claim every found in result { is_sighting(found.notes, piece, tune, found.form) }
+// The list has every sighting in the piece, each just once, and nothing else.
+pub spec fn lists_all(list: [Sighting], piece: Piece, tune: Tune) -> Bool {
+  list.all_distinct(found => found.notes)
+    and (every found in list { is_sighting(found.notes, piece, tune, found.form) })
+    and every found: Sighting {
+      if is_sighting(found.notes, piece, tune, found.form) { list.has(found) }
+    }
+}
+
+// Returns the sightings that begin with this note.
+fn starting_with(piece: Piece, tune: Tune, first: Note) -> List<Sighting> {
+  proved require piece.has(first)
+  claim result.all_distinct(found => found.notes)
+  claim every found: Sighting {
+    result.has(found)
+      == (is_sighting(found.notes, piece, tune, found.form) and found.first() == first)
+  }
 
   var sightings = List<Sighting>()
-  for first in piece.notes().sorted_by(note => note.start) {
-    for form in Form.all {
-      notes = follow(piece, tune, form, first)
-      if notes.size == note_count { sightings.push(Sighting { form, notes }) }
+  for at, form in Form.all {
+    invariant sightings.all_distinct(found => found.notes)
+    invariant every found: Sighting {
+      sightings.has(found)
+        == (is_sighting(found.notes, piece, tune, found.form)
+          and found.first() == first
+          and Int(found.form) < at)
+    }
+
+    notes = follow(piece, tune, form, first)
+    if notes.size == note_count {
+      prove every other in sightings { other.notes != notes } by {
+        has_one_form(notes, tune, form, other.form)
+      }
+
+      sightings.push(Sighting { form, notes })
     }
   }
 
   sightings
+}
+
+// Returns every sighting in the piece, planted or not, in order of time.
+pub fn all(piece: Piece, tune: Tune) -> List<Sighting> {
+  claim lists_all(result, piece, tune)
+
+  firsts = piece.notes().sorted_by(note => note.start)
+  var sightings = List<Sighting>()
+  for at, first in firsts {
+    invariant sightings.all_distinct(found => found.notes)
+    invariant every found: Sighting {
+      sightings.has(found)
+        == (is_sighting(found.notes, piece, tune, found.form) and firsts[..at].has(found.first()))
+    }
+
+    new = starting_with(piece, tune, first)
+
+    // These begin with another note than any so far, so none of them is listed yet.
+    prove not firsts[..at].has(first)
+    prove every other in sightings { other.first() != first }
+    prove every found in new { found.first() == first }
+    sightings.append(new)
+  }
+
+  sightings
+}
+
+// No passage is the tune in two forms, since the tune's ends differ in pitch and in length.
+pub proof fn has_one_form(notes: [Note], tune: Tune, a: Form, b: Form) {
+  claim if plays(notes, tune, a) and plays(notes, tune, b) { a == b }
+
+  if plays(notes, tune, a) and plays(notes, tune, b) {
+    prove fits(notes[7], 7, notes[0], tune, a) and fits(notes[7], 7, notes[0], tune, b)
+    prove form_for_ends(tune, notes[0], notes[7]) == a
+  }
 }
 
 // Each note takes at least a sixteenth of a sighting's time, and at most a quarter.
