@@ -1,5 +1,5 @@
 // The player's claims, and her score.
-import ./disguise
+import ./disguise { worth }
 import ./piece { Note, Piece }
 import ./sighting { Sighting, is_sighting }
 import ./tune { Form, Position, Tune }
@@ -14,7 +14,7 @@ pub type Hunt {
   pub readonly piece: Piece,
   pub readonly tune: Tune,
   pub readonly finds: List<Sighting> = [],  // in the order that she found them
-  tipped: List<Sighting> = [],
+  pub readonly tipped: List<Sighting> = [],
 }
   claim every find in @finds { is_sighting(find.notes, @piece, @tune, find.form) }
 
@@ -26,17 +26,28 @@ pub type Hunt {
 pub fn Hunt.new(take piece: Piece, tune: Tune) -> Hunt { Hunt { piece, tune } }
 
 // A sighting that she was tipped off about is worth half as much.
+pub spec fn earned(find: Sighting, tipped: [Sighting]) -> Int {
+  if tipped.has(find) { worth(find) / 2 } else { worth(find) }
+}
+
 pub fn Hunt.points(self, find: Sighting) -> Int {
   claim result > 0
+  claim result == earned(find, @tipped)
 
   if @tipped.has(find) { disguise.points(find) / 2 } else { disguise.points(find) }
 }
 
-pub fn Hunt.score(self) -> Int { @finds.sum(find => @points(find)) }
+pub spec fn Hunt.earnings(self) -> Int { @finds.sum(find => earned(find, @tipped)) }
+
+pub fn Hunt.score(self) -> Int {
+  claim result == @earnings()
+
+  @finds.sum(find => @points(find))
+}
 
 pub fn Hunt.tip_off(edit self, hidden: Sighting) {
   require not @has_found(hidden.notes)
-  claim @finds == old @finds and @score() == old @score()
+  claim @finds == old @finds and @earnings() == old @earnings()
 
   @tipped.push_unique(hidden)
 }
@@ -65,9 +76,9 @@ pub fn Hunt.judge(edit self, a: Note, b: Note) -> Verdict {
   }
 
   claim if result is :found(find) {
-    @score() == old @score() + @points(find)
+    @earnings() == old @earnings() + earned(find, @tipped)
   } else {
-    @score() == old @score()
+    @earnings() == old @earnings()
   }
 
   // A true sighting is always among the finds afterward.
@@ -78,6 +89,14 @@ pub fn Hunt.judge(edit self, a: Note, b: Note) -> Verdict {
   }
 
   (first, last) = if a.start <= b.start { (a, b) } else { (b, a) }
+
+  // A sighting's first note is the earlier of its ends.
+  prove every form: Form, notes: List<Note> {
+    if is_sighting(notes, @piece, @tune, form) and has_ends(notes, a, b) {
+      notes[0] == first and notes[7] == last
+    }
+  }
+
   find = sighting.between(@piece, @tune, first, last) else {
     wrong = sighting.near_miss(@piece, @tune, first, last) else return :not_the_tune
     return :near_miss(wrong)

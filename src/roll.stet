@@ -75,7 +75,7 @@ pub proof fn is_seen_whole(
   }
 
   // Unless the zoom is the closest, the sighting takes over 32 columns, and so each note over 2.
-  sighting.no_note_is_tiny_or_huge(found, tune, at)
+  sighting.takes_its_share(found, tune, at)
   prove note.length >= 2 * view.zoom.ticks_per_column
 }
 
@@ -100,8 +100,8 @@ pub proof fn is_seen_whole_after_a_walk(
   claim if tick >= found.last().start { to <= view.columns }
 
   // Each note takes at least two columns, and the last takes no more than the camera's margin.
-  sighting.no_note_is_tiny_or_huge(found, tune, at)
-  sighting.no_note_is_tiny_or_huge(found, tune, 7)
+  sighting.takes_its_share(found, tune, at)
+  sighting.takes_its_share(found, tune, 7)
   prove found.notes[at].length >= 2 * view.zoom.ticks_per_column
   prove found.last().length <= 12 * view.zoom.ticks_per_column
   prove found.first().start <= found.notes[at].start and found.notes[at].end() <= found.last().end()

@@ -193,9 +193,11 @@ pub proof fn has_one_form(notes: [Note], tune: Tune, a: Form, b: Form) {
   }
 }
 
-// Each note takes at least a sixteenth of a sighting's time, and at most a quarter.
-pub proof fn no_note_is_tiny_or_huge(found: Sighting, tune: Tune, at: Position) {
+// Each note takes the same share of a sighting's time as of the tune's, from a sixteenth to a
+// quarter.
+pub proof fn takes_its_share(found: Sighting, tune: Tune, at: Position) {
   require plays(found.notes, tune, found.form)
+  claim total_units * found.notes[at].length == tune.step(found.form, at).units * found.span()
   claim 0 < found.span() <= total_units * found.notes[at].length
   claim 4 * found.notes[at].length <= found.span()
 
