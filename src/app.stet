@@ -2,10 +2,10 @@
 import ./camera { Camera, Columns, Zoom }
 import ./composer
 import ./cursor { Cursor }
-import ./hunt { Hunt, Verdict }
+import ./hunt { Hunt, Verdict, earned, has_ends }
 import ./piece { Note, total_ticks }
 import ./roll
-import ./sighting { Sighting }
+import ./sighting { Sighting, is_sighting }
 import ./tune { note_count }
 
 // A tip puts the cursor on this note of a sighting.
@@ -42,6 +42,36 @@ pub type App {
   pub readonly has_quit: Bool = false,
   pub readonly notes_to_light: Size = 0,  // The newest find lights up a note at a time.
 }
+  // Whatever she does, she keeps her finds, the piece and the tune.
+  claim every method {
+    @hunt.keeps(old @hunt) and @sightings == old @sightings and @piece_number == old @piece_number
+  }
+
+  // Only a mark or a tip changes the hunt at all.
+  claim every method except [act, mark_note, give_tip] { @hunt == old @hunt }
+
+// The score and the finds are as they were, unless she's told of a new find, which adds its points.
+spec fn App.scores_only_a_new_find(self, before: Hunt) -> Bool {
+  if @notice is some(:verdict(:found(find))) {
+    not before.finds.any(other => other.notes == find.notes)
+      and @hunt.finds == before.finds + [find]
+      and @hunt.earnings() == before.earnings() + earned(find, before.tipped)
+  } else {
+    @hunt.finds == before.finds and @hunt.earnings() == before.earnings()
+  }
+}
+
+// Any sighting between the mark and this note is among her finds, and no other has just been found.
+spec fn App.has_judged(self, mark: Note?, note: Note) -> Bool {
+  other_end = mark else return @notice is none
+  (if @notice is some(:verdict(:found(find))) { has_ends(find.notes, other_end, note) })
+    and every found: Sighting {
+      if is_sighting(found.notes, @hunt.piece, @hunt.tune, found.form)
+          and has_ends(found.notes, other_end, note) {
+        @hunt.finds.any(find => find.notes == found.notes)
+      }
+    }
+}
 
 // The same number always gives the same game.
 pub fn App.new(piece_number: u32) -> App {
@@ -67,6 +97,21 @@ pub fn App.resize(edit self, columns: Columns) {
 }
 
 pub fn App.act(edit self, action: Action) {
+  claim @scores_only_a_new_find(old @hunt)
+  claim if action is :mark {
+    @has_judged(old @mark, old @cursor.note)
+  } else {
+    @hunt.finds == old @hunt.finds
+  }
+
+  // Nothing halves her points but a tip that she asked for.
+  claim action is :tip or @hunt.tipped == old @hunt.tipped
+
+  // This is the step that roll.is_seen_whole_after_a_walk is about.
+  claim if action is :next_note | :previous_note | :voice_above | :voice_below {
+    @camera == (old @camera).following(@cursor.tick)
+  }
+
   answering = @notice.take()
   half_screen = @camera.columns / 2 * @camera.zoom.ticks_per_column
   match action {
@@ -94,6 +139,10 @@ pub fn App.act(edit self, action: Action) {
 
 // A second mark claims the passage, unless it's on the same note, which takes the first one back.
 fn App.mark_note(edit self) {
+  proved require @notice is none
+  claim @scores_only_a_new_find(old @hunt) and @hunt.tipped == old @hunt.tipped
+  claim @has_judged(old @mark, old @cursor.note)
+
   other_end = @mark.take() else {
     @mark = @cursor.note
     return
@@ -109,6 +158,9 @@ fn App.mark_note(edit self) {
 
 // Shows the whole of the nearest sighting that's still hidden, with the cursor in the middle of it.
 fn App.give_tip(edit self) {
+  claim @hunt.finds == old @hunt.finds and @hunt.earnings() == old @hunt.earnings()
+  claim @notice is some(:tip(_) | :nothing_left)
+
   hidden = @sightings.filter(found => not @hunt.has_found(found.notes))
   nearest = hidden.min_by(found => (found.notes[middle].start - @cursor.tick).abs()) else {
     @notice = :nothing_left

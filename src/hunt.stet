@@ -23,6 +23,16 @@ pub type Hunt {
     every earlier in 0..later { @finds[earlier].notes != @finds[later].notes }
   }
 
+  claim every method { @keeps(old self) }
+
+// The piece and the tune are the same, and each of her finds is still there, in its place.
+pub spec fn Hunt.keeps(self, before: Hunt) -> Bool {
+  @piece == before.piece
+    and @tune == before.tune
+    and before.finds.size <= @finds.size
+    and @finds[..before.finds.size] == before.finds
+}
+
 pub fn Hunt.new(take piece: Piece, tune: Tune) -> Hunt { Hunt { piece, tune } }
 
 // A sighting that she was tipped off about is worth half as much.
@@ -48,6 +58,9 @@ pub fn Hunt.score(self) -> Int {
 pub fn Hunt.tip_off(edit self, hidden: Sighting) {
   require not @has_found(hidden.notes)
   claim @finds == old @finds and @earnings() == old @earnings()
+  claim every other: Sighting {
+    @tipped.has(other) == (other == hidden or (old @tipped).has(other))
+  }
 
   @tipped.push_unique(hidden)
 }
@@ -66,7 +79,7 @@ pub spec fn has_ends(notes: [Note], a: Note, b: Note) -> Bool {
 pub fn Hunt.judge(edit self, a: Note, b: Note) -> Verdict {
   require @piece.has(a), @piece.has(b)
 
-  claim @piece == old @piece and @tune == old @tune
+  claim @piece == old @piece and @tune == old @tune and @tipped == old @tipped
 
   // Only a new find changes anything, and no find is ever lost.
   claim if result is :found(find) {

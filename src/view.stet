@@ -55,6 +55,9 @@ const help_lines = [
 
 // This runs again after every key or timer.
 pub fn show(edit app: App, has_color: Bool) {
+  // App's own claims are about its methods, and wouldn't stop a key from replacing all of it.
+  claim app.hunt.keeps(old app.hunt)
+
   ui.with_size((columns, rows) => {
     if columns < min_columns or rows < min_rows {
       ui.text("Please enlarge the terminal to {min_columns} by {min_rows}, or press q to quit.")
@@ -78,6 +81,8 @@ pub fn show(edit app: App, has_color: Bool) {
 }
 
 fn press(edit app: App, key: Key) {
+  claim app.hunt.keeps(old app.hunt)
+
   if app.notice != :help and action_for(key) is some(action) {
     app.act(action)
   } else {
