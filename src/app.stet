@@ -5,7 +5,7 @@ import ./cursor { Cursor }
 import ./hunt { Hunt, Verdict, earned, has_ends }
 import ./piece { Note, total_ticks }
 import ./roll
-import ./sighting { Sighting, is_sighting }
+import ./sighting { Sighting, is_sighting, lists_all }
 import ./tune { note_count }
 
 // A tip puts the cursor on this note of a sighting.
@@ -42,6 +42,8 @@ pub type App {
   pub readonly has_quit: Bool = false,
   pub readonly notes_to_light: Size = 0,  // The newest find lights up a note at a time.
 }
+  claim lists_all(@sightings, @hunt.piece, @hunt.tune)
+
   // Whatever she does, she keeps her finds, the piece and the tune.
   claim every method {
     @hunt.keeps(old @hunt) and @sightings == old @sightings and @piece_number == old @piece_number
@@ -73,6 +75,19 @@ spec fn App.has_judged(self, mark: Note?, note: Note) -> Bool {
     }
 }
 
+// She's shown a sighting that's still hidden, and only its points are halved, unless none is left.
+spec fn App.has_tipped(self, before: Hunt) -> Bool {
+  if @notice is some(:tip(hidden)) {
+    before.hides(hidden) and every other: Sighting {
+      @hunt.tipped.has(other) == (other == hidden or before.tipped.has(other))
+    }
+  } else {
+    @notice == :nothing_left
+      and @hunt == before
+      and every found: Sighting { not before.hides(found) }
+  }
+}
+
 // The same number always gives the same game.
 pub fn App.new(piece_number: u32) -> App {
   composition = composer.compose(piece_number)
@@ -85,7 +100,24 @@ pub fn App.new(piece_number: u32) -> App {
   }
 }
 
-pub fn App.is_complete(self) -> Bool { @sightings.all(found => @hunt.has_found(found.notes)) }
+pub fn App.is_complete(self) -> Bool {
+  claim result == every found: Sighting { not @hunt.hides(found) }
+
+  @sightings.all(found => @hunt.has_found(found.notes))
+}
+
+// The count of her finds never passes the total, and reaches it just as the hunt ends.
+pub proof fn finds_add_up_to_the_total(app: App) {
+  claim app.hunt.finds.size <= app.sightings.size
+  claim app.is_complete() == (app.hunt.finds.size == app.sightings.size)
+
+  // Neither list has a passage twice, so one that's within the other is no longer than it.
+  spec listed = app.sightings.map(found => found.notes)
+  spec claimed = app.hunt.finds.map(found => found.notes)
+  prove every find in app.hunt.finds { app.sightings.has(find) }
+  pigeonhole(app.hunt.finds, found => found.notes, listed)
+  if app.is_complete() { pigeonhole(app.sightings, found => found.notes, claimed) }
+}
 
 // A hunt isn't saved, so one stray key mustn't end it.
 fn App.has_finds_to_lose(self) -> Bool { not @hunt.finds.is_empty() and not @is_complete() }
@@ -105,7 +137,8 @@ pub fn App.act(edit self, action: Action) {
   }
 
   // Nothing halves her points but a tip that she asked for.
-  claim action is :tip or @hunt.tipped == old @hunt.tipped
+  claim if action is :tip { @has_tipped(old @hunt) } else { @hunt.tipped == old @hunt.tipped }
+  claim if @notice is some(:tip(hidden)) { @camera == roll.best_view(hidden, old @camera.columns) }
 
   // This is the step that roll.is_seen_whole_after_a_walk is about.
   claim if action is :next_note | :previous_note | :voice_above | :voice_below {
@@ -159,7 +192,8 @@ fn App.mark_note(edit self) {
 // Shows the whole of the nearest sighting that's still hidden, with the cursor in the middle of it.
 fn App.give_tip(edit self) {
   claim @hunt.finds == old @hunt.finds and @hunt.earnings() == old @hunt.earnings()
-  claim @notice is some(:tip(_) | :nothing_left)
+  claim @has_tipped(old @hunt)
+  claim if @notice is some(:tip(shown)) { @camera == roll.best_view(shown, old @camera.columns) }
 
   hidden = @sightings.filter(found => not @hunt.has_found(found.notes))
   nearest = hidden.min_by(found => (found.notes[middle].start - @cursor.tick).abs()) else {

@@ -67,6 +67,12 @@ pub fn Hunt.tip_off(edit self, hidden: Sighting) {
 
 pub fn Hunt.has_found(self, notes: [Note]) -> Bool { @finds.any(find => find.notes == notes) }
 
+// It's a true sighting, and she hasn't found it yet.
+pub spec fn Hunt.hides(self, found: Sighting) -> Bool {
+  is_sighting(found.notes, @piece, @tune, found.form)
+    and every find in @finds { find.notes != found.notes }
+}
+
 pub fn Hunt.find_with(self, note: Note) -> Sighting? {
   @finds.last_where(find => find.notes.has(note))
 }
