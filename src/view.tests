@@ -250,3 +250,71 @@ test "on screens of other sizes too, the keys show each planted tune whole with 
   set_time_limit(120s)
   find_planted_by_keys(each((72, 16), (73, 17), (80, 23), (80, 24), (72, 39), (140, 45)), 288)
 }
+
+// With only a few sightings in play, one is often claimed twice, or claimed after its tip.
+type Early = Int where 0 <= it < 4
+type Move = find(Early) | tip | wander(u8) | resize(u8, u8) | wait
+type Moves = List<Move> where it.size <= 24
+
+test "whatever she does, the title agrees with a plain tally of her finds" (moves: Moves) {
+  set_time_limit(120s)
+  var game = Game.new(), claimed = List<Sighting>(), tipped = List<Sighting>(), points = 0
+  for move in moves {
+    match move {
+      :find(index) => {
+        found = copy game.app.sightings[index]
+        _ = game.press("\x7f+++++++")
+        for end in [found.last(), found.first()] {
+          game.go_to(end)
+          _ = game.press(" ")
+        }
+
+        if not claimed.has(found) {
+          points += disguise.points(found) / if tipped.has(found) { 2 } else { 1 }
+        }
+
+        claimed.push_unique(found)
+      }
+      :tip => {
+        _ = game.press("t")
+        some(:tip(hidden)) = copy game.app.notice else panic("there's no tip")
+        tipped.push(hidden)
+      }
+      :wander(choice) => {
+        miss = "\x7f+++++++ l "  // Two neighboring notes are never a sighting's ends.
+        keys = ["h", "j", "k", "l", "[", "]", "g", "G", "+", "-", "?t", "x", "\x7f ", miss]
+        _ = game.press(keys[choice % keys.size])
+      }
+      :resize(columns, rows) => for size in [
+        (40, 10),
+        (72 + Int(columns) % 60, 16 + Int(rows) % 30),
+      ] {
+        game.session.resize(size)
+        _ = game.press("")
+      }
+      :wait => game.session.advance(lighting_beat)
+    }
+
+    expect game.press("")
+      .text()
+      .lines()[0]
+      .ends_with(" {claimed.size} of 24 found, {points} points")
+    expect game.app.hunt.finds == claimed
+  }
+}
+
+test "the title says that all are found only after the last, which here is an accident" {
+  var game = Game.new((72, 16), 23)
+  planted = composer.compose(23).planted
+  _ = game.press("+")
+  for count, found in game.app.sightings.sorted_by(found => not planted.has(found)) {
+    expect game.press("").text().contains(" {count} of 25 found")
+    for end in [found.first(), found.last()] {
+      game.go_to(end)
+      game.tap(' ')
+    }
+  }
+
+  screen = game.press("t").text()
+  expect screen.contains("All 25 found") and screen.contains("nothing left to find")
+}
