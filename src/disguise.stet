@@ -107,6 +107,12 @@ pub fn name_with_voices(found: Sighting) -> Text {
   "{name(found)} by {singers[..singers.size - 1].join(", ")} and {last}"
 }
 
+// Leaves out the voices if they wouldn't fit, since half a name could be taken for another.
+pub fn name_within(found: Sighting, columns: Int) -> Text {
+  longer = name_with_voices(found)
+  if longer.char_count() <= columns { longer } else { name(found) }
+}
+
 // What README.md promises for a find.
 pub spec fn worth(found: Sighting) -> Int {
   form_points = match found.form {

@@ -38,6 +38,8 @@ pub fn draw_title(edit frame: Frame, row: Int, app: App) {
 pub fn draw_finds(edit frame: Frame, top: Int, rows: Size, app: App) {
   for index, find in app.hunt.finds.last_items(rows).reversed() {
     bar = "{find.first().start / ticks_per_bar + 1}".pad_start(3)
-    frame.put(3, top + index, "bar {bar}  {disguise.name_with_voices(find)}", ink(palette.quiet))
+    place = "   bar {bar}  "
+    name = disguise.name_within(find, frame.columns - place.size)
+    frame.put(0, top + index, place + name, ink(palette.quiet))
   }
 }

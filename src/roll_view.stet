@@ -114,9 +114,10 @@ pub fn draw(edit frame: Frame, top: Int, rows: Int, app: App, has_color: Bool) {
   }
 }
 
-// Names each find beneath its notes. A name that would run into the next one shrinks to a diamond.
+// Names each find beneath its notes. A name that would run into the next one, or off the screen,
+// shrinks to a diamond.
 pub fn draw_names(edit frame: Frame, row: Int, app: App) {
-  var next_column = Int.max_value()
+  var next_column = app.camera.columns + 1
   for _, find in reverse app.hunt.finds.sorted_by(find => find.first().start) {
     column = max(app.camera.column_of(find.first().start), 0)
     is_on_screen = column < app.camera.columns and app.camera.column_of(find.last().end() - 1) >= 0

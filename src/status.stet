@@ -6,17 +6,20 @@ import ./hunt { Hunt }
 import ./palette { bright, ink }
 import ./piece { pitch_name, ticks_per_bar }
 
-fn notice_text(notice: Notice, hunt: Hunt) -> Text {
+fn notice_text(notice: Notice, hunt: Hunt, columns: Int) -> Text {
   match notice {
     :welcome => "The piece opens with the tune. Press Space on its first and last notes."
     :help => "Press any key to go back."
     :confirm_quit => "This hunt won't be saved. Press q again to quit."
-    :verdict(:found(find)) => "+{hunt.points(find)} {disguise.name_with_voices(find)}"
+    :verdict(:found(find)) => {
+      points = "+{hunt.points(find)} "
+      points + disguise.name_within(find, columns - points.size)
+    }
     :verdict(:already_found(find)) => "Found before: {disguise.name(find)}"
     :verdict(:near_miss(position)) => "Close! The ends fit, but note {position + 1} is wrong."
     :verdict(:not_the_tune) =>
       "That isn't the tune. Mark the first and the last of its eight notes."
-    :tip(hidden) => "The cursor is inside one: {disguise.name(hidden)}"
+    :tip(hidden) => "The cursor is in one: {disguise.name(hidden)}"
     :nothing_left => "There's nothing left to find. Bravo!"
   }
 }
@@ -24,7 +27,7 @@ fn notice_text(notice: Notice, hunt: Hunt) -> Text {
 pub fn draw(edit frame: Frame, row: Int, app: App) {
   if app.notice is some(notice) {
     style = if notice is :verdict(:found(_)) { bright(palette.gold) } else { ink(palette.text) }
-    return frame.put(0, row, notice_text(notice, app.hunt), style)
+    return frame.put(0, row, notice_text(notice, app.hunt, frame.columns), style)
   }
 
   note = app.cursor.note

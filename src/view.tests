@@ -112,7 +112,7 @@ test "the title counts the finds, and a taller screen lists them" {
 }
 
 test "a tip names a disguise and halves its points" {
-  expect screen_after("t").contains("The cursor is inside one: plain")
+  expect screen_after("t").contains("The cursor is in one: plain")
   expect screen_after("tthhhh lllllll ").contains("+5 plain")
   expect screen_after(" lllllll t").contains("1 of 24 found, 10 points")
 }
@@ -210,6 +210,13 @@ fn Game.go_to(edit self, target: Note) {
   }
 }
 
+fn Game.mark_ends(edit self, found: Sighting) {
+  for end in [found.first(), found.last()] {
+    @go_to(end)
+    @tap(' ')
+  }
+}
+
 // Zooms to suit the sighting, and then steps along it from its first note to its last.
 fn Game.look_at(edit self, found: Sighting) {
   while @app.camera.zoom.closer() is not none { @tap('+') }
@@ -233,6 +240,9 @@ fn find_planted_by_keys(size: (Int, Int), piece_number: u32) {
     game.go_to(found.first())
     game.tap(' ')
     expect game.app.notice == :verdict(:found(found))
+    expect game.press("")
+      .text()
+      .contains("+{disguise.points(found)} {disguise.name_with_voices(found)}")
   }
 
   // She took no tip, so nothing was halved.
@@ -309,12 +319,39 @@ test "the title says that all are found only after the last, which here is an ac
   _ = game.press("+")
   for count, found in game.app.sightings.sorted_by(found => not planted.has(found)) {
     expect game.press("").text().contains(" {count} of 25 found")
-    for end in [found.first(), found.last()] {
-      game.go_to(end)
-      game.tap(' ')
-    }
+    game.mark_ends(found)
   }
 
   screen = game.press("t").text()
   expect screen.contains("All 25 found") and screen.contains("nothing left to find")
+}
+
+// At the right edge, "stretched ×64" used to be cut to "stretched ×6".
+test "a name under the roll is never cut short, wherever it scrolls to" {
+  var game = Game.new((each(72..76), 16))
+  giant = composer.compose(1).planted[1]
+  _ = game.press("")
+  game.mark_ends(giant)
+
+  var labels = Set<Text>()
+  _ = game.press("kkg---")
+  while game.app.cursor.tick < giant.first().end() + 20 * piece.ticks_per_bar {
+    labels.add(game.press("l").text().lines()[13].trim())
+  }
+
+  expect labels == Set.of(["", "◆", "◆ {disguise.name(giant)}"])
+}
+
+test "on a narrow screen, the list of finds leaves out voices that it would cut short" {
+  var game = Game.new((72, 25), 288), shortened = 0
+  _ = game.press("+")
+  for found in copy game.app.sightings {
+    game.mark_ends(found)
+    listed = copy game.press("").text().lines()[22].trim_end()
+    if listed.ends_with("  {disguise.name_with_voices(found)}") { continue }
+    expect listed.ends_with("  {disguise.name(found)}")
+    shortened += 1
+  }
+
+  expect shortened > 0
 }
