@@ -6,11 +6,13 @@ import ./hunt { Hunt }
 import ./palette { bright, ink }
 import ./piece { pitch_name, ticks_per_bar }
 
+pub const quit_question = "This hunt won't be saved. Press q again to quit."
+
 fn notice_text(notice: Notice, hunt: Hunt, columns: Int) -> Text {
   match notice {
     :welcome => "The piece opens with the tune. Press Space on its first and last notes."
     :help => "Press any key to go back."
-    :confirm_quit => "This hunt won't be saved. Press q again to quit."
+    :confirm_quit => quit_question
     :verdict(:found(find)) => {
       points = "+{hunt.points(find)} "
       points + disguise.name_within(find, columns - points.size)

@@ -60,8 +60,10 @@ pub fn show(edit app: App, has_color: Bool) {
 
   ui.with_size((columns, rows) => {
     if columns < min_columns or rows < min_rows {
+      if app.notice == :confirm_quit { ui.text(status.quit_question) }
       ui.text("Please enlarge the terminal to {min_columns} by {min_rows}, or press q to quit.")
-      if ui.is_pressed(:char('q')) { ui.quit() }
+      if ui.is_pressed(:char('q')) { app.act(:quit) }
+      if app.has_quit { ui.quit() }
       return
     }
 

@@ -138,6 +138,16 @@ test "q quits at once if there's nothing to lose, and otherwise asks first" {
   expect game.session.has_quit()
 }
 
+test "q still asks first if the terminal has shrunk since her find" {
+  var game = Game.new()
+  _ = game.press(" lllllll ")
+  game.session.resize(each((71, 24), (80, 15)))
+  expect game.press("").text().contains("enlarge the terminal")
+  expect game.press("q").text().contains("Press q again") and not game.session.has_quit()
+  _ = game.press("q")
+  expect game.session.has_quit()
+}
+
 test "any keys on any size of screen can be drawn" (keys: List<u8>, columns: u8, rows: u8) {
   set_time_limit(120s)
   choices = "hjkl[]gG+-- t?x"
