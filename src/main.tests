@@ -43,3 +43,13 @@ test "--piece chooses the piece, and the score is printed at the end" {
   Stdin.after(3s, "qq")
   expect main() == 0 and Stdout.out.ends_with("Piece 7: 1 of 24 found, 10 points.\n")
 }
+
+// Seams are told from bars only by their color, so notes would run together if main didn't notice.
+test "the roll is drawn without color under NO_COLOR, and only then" {
+  run_as_written()
+  has_no_color = each(false, true)
+  Env.vars["TERM"] = each("xterm", "xterm-256color")
+  if has_no_color { Env.vars["NO_COLOR"] = "1" }
+  Stdin.after(1s, "q")
+  expect main() == 0 and Stdout.out.contains("●") == has_no_color
+}

@@ -164,6 +164,18 @@ test "without color, the cursor and the haze have their own characters" {
   expect near.count("●") == 1 and game.press("-----").text().count("░") > near.count("░") + 100
 }
 
+test "without color, a find is brighter than the other notes" {
+  var game = Game { ..Game.new(), has_color: false }, bright_cells = List<Int>()
+  for keys in ["llllllll", "g lllllll l"] {
+    _ = game.press(keys)
+    for _ in 0..8 { game.app.light_next_note() }
+    runs = game.press("").runs()[roll_top..roll_top + 15].flat_map(row => row)
+    bright_cells.push(runs.filter(run => not run.style.dim).sum(run => run.text.char_count()))
+  }
+
+  expect bright_cells[1] == bright_cells[0] + 32
+}
+
 // Returns whether the sighting is whole on the screen with its notes apart, in 256 colors, in
 // sixteen and under NO_COLOR.
 fn Game.shows_whole(edit self, found: Sighting) -> Bool {
