@@ -1,8 +1,22 @@
+import ./disguise
+
 test "a piece has thousands of notes, and every planted tune is a sighting" (number: u32) {
   Composition { tune, piece, planted } = compose(number)
   expect piece.notes().size >= 2000
   sightings = sighting.all(piece, tune)
   for found in planted { expect sightings.has(found) }
+}
+
+// The planting's own tests only look at its plan, and not at what the composer does with it.
+test "the finished piece has every kind of disguise, and the tune in every quarter" (number: u32) {
+  Composition { tune, piece, planted } = compose(number)
+  expect planted.size == 24
+  sightings = sighting.all(piece, tune)
+  for word in ["upside down", "backward", "quickened", "stretched", "shared", "×64, in the bass"] {
+    expect sightings.any(found => disguise.name_with_voices(found).contains(word))
+  }
+
+  expect Set.of(sightings.map(found => found.first().start * 4 / total_ticks)).size == 4
 }
 
 test "a voice sings one note at a time, from near the start to near the end" (number: u32) {
