@@ -7,15 +7,18 @@ import ./piece { Note, Voice, pitch_count }
 import ./roll_view { gutter }
 
 // Returns what's left of a row's colors on a terminal that has fewer of them.
-fn as_displayed(runs: [Run], support: ColorSupport) -> List<Run> {
+pub fn as_displayed(runs: [Run], support: ColorSupport) -> List<Run> {
   var terminal = tui.Pane.new(runs.sum(run => run.text.char_count()) + 1, 1, 0)
   _ = terminal.push(tui.format_runs(runs, support))
   terminal.frame(0).runs()[0]
 }
 
-fn bar_colors(support: ColorSupport) -> List<Color> {
-  voices = Voice.all.map(voice => palette.shades_of(voice))
-  (voices + [palette.cursor, palette.mark, palette.gold]).map(shades => {
+pub fn all_shades() -> List<palette.Shades> {
+  Voice.all.map(voice => palette.shades_of(voice)) + [palette.cursor, palette.mark, palette.gold]
+}
+
+pub fn bar_colors(support: ColorSupport) -> List<Color> {
+  all_shades().map(shades => {
     sample = Run { text: "█", style: Style { color: :numbered(shades.bar) } }
     as_displayed([sample], support)[0].style.color
   })
@@ -23,7 +26,7 @@ fn bar_colors(support: ColorSupport) -> List<Color> {
 
 // Reads the upper or the lower half of a row, with # wherever a bar is drawn at its full strength,
 // and o for the cursor's dot.
-fn read_lane(runs: [Run], half_block: Char, solid: [Color]) -> Text {
+pub fn read_lane(runs: [Run], half_block: Char, solid: [Color]) -> Text {
   var lane = ""
   for Run { text, style, .. } in runs {
     for char in text.chars {
@@ -37,7 +40,7 @@ fn read_lane(runs: [Run], half_block: Char, solid: [Color]) -> Text {
     }
   }
 
-  lane[gutter..]
+  lane
 }
 
 // Returns the lane of each pitch in the roll's rows. It tells which is which by the names beside
@@ -55,7 +58,7 @@ fn read_lanes(rows: [List<Run>], support: ColorSupport) -> Map<Int, Text> {
       top_pitches.add(lanes.size + if halves.size == 2 { named | 1 } else { named })
     }
 
-    for half_block in halves { lanes.push(read_lane(runs, half_block, solid)) }
+    for half_block in halves { lanes.push(read_lane(runs, half_block, solid)[gutter..]) }
   }
 
   [top_pitch] = top_pitches.keys() else panic("the pitch names are missing, or they disagree")
