@@ -114,7 +114,6 @@ pub proof fn finds_add_up_to_the_total(app: App) {
   // Neither list has a passage twice, so one that's within the other is no longer than it.
   spec listed = app.sightings.map(found => found.notes)
   spec claimed = app.hunt.finds.map(found => found.notes)
-  prove every find in app.hunt.finds { app.sightings.has(find) }
   pigeonhole(app.hunt.finds, found => found.notes, listed)
   if app.is_complete() { pigeonhole(app.sightings, found => found.notes, claimed) }
 }

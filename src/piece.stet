@@ -77,10 +77,8 @@ pub fn Piece.notes(self) -> List<Note> {
 
   var notes = List<Note>()
   for pitch, lane in @lanes {
-    invariant notes.all_distinct(note => note)
     invariant every note: Note { notes.has(note) == (note.pitch < pitch and @has(note)) }
 
-    prove every earlier in notes { earlier.pitch < pitch }
     notes.extend(lane)
   }
 

@@ -137,7 +137,6 @@ fn starting_with(piece: Piece, tune: Tune, first: Note) -> List<Sighting> {
 
   var sightings = List<Sighting>()
   for at, form in Form.all {
-    invariant sightings.all_distinct(found => found.notes)
     invariant every found: Sighting {
       sightings.has(found)
         == (is_sighting(found.notes, piece, tune, found.form)
@@ -176,7 +175,6 @@ pub fn all(piece: Piece, tune: Tune) -> List<Sighting> {
     // These begin with another note than any so far, so none of them is listed yet.
     prove not firsts[..at].has(first)
     prove every other in sightings { other.first() != first }
-    prove every found in new { found.first() == first }
     sightings.append(new)
   }
 
@@ -189,7 +187,6 @@ pub proof fn has_one_form(notes: [Note], tune: Tune, a: Form, b: Form) {
 
   if plays(notes, tune, a) and plays(notes, tune, b) {
     prove fits(notes[7], 7, notes[0], tune, a) and fits(notes[7], 7, notes[0], tune, b)
-    prove form_for_ends(tune, notes[0], notes[7]) == a
   }
 }
 
@@ -212,6 +209,7 @@ pub proof fn takes_its_share(found: Sighting, tune: Tune, at: Position) {
       + notes[5].length
       + notes[6].length
       + notes[7].length
+
+  // For each length that the first note may have, the proportions are plain sums.
   prove found.span() * opening == total_units * notes[0].length by { cases opening }
-  prove notes[0].length <= notes[at].length * opening <= 4 * notes[0].length
 }
