@@ -69,3 +69,13 @@ test "a sighting that nobody planted is counted in the total, and scores" {
 
   expect app.notice == :verdict(:found(accident)) and app.hunt.score() == 20
 }
+
+test "a tip shows the sighting that she's in, and not an earlier one" {
+  var app = after([])
+  for found in copy app.sightings {
+    walk_to(edit app, found.notes[middle])
+    app.act(:tip)
+    expect app.notice == :tip(found)
+    for _ in Zoom.all { app.act(:zoom_in) }
+  }
+}
