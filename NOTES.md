@@ -9,7 +9,7 @@
 1. If I mark the first and last notes of a passage that has the tune's intervals and proportional rhythm under an allowed disguise, it counts, whether or not anyone planted it.
 2. Nothing else counts.
 3. No sighting scores twice, and I never lose a find.
-4. I can see every planted tune whole at some zoom, with its notes distinct.
+4. I can see every planted tune whole at some zoom, with its notes distinct, and I need no tip for that.
 5. A find is named for the disguise that it really has.
 6. Every piece has thousands of notes, with the tune hidden throughout: upside down, backward, quick, stretched, shared, and once over a hundred bars in the bass.
 

@@ -28,18 +28,26 @@ It needs a terminal of at least 72 by 16, and looks best with 256 colors and 24 
 A find is worth 10 points, and 5 more for each of these: upside down, backward, at another speed, and shared. A miss costs nothing.
 
 ## What's proved
-- If the two marked notes are the ends of a passage with the tune's intervals and proportional rhythm, in any of its four forms and in any voices, that passage counts, planted or not. Nothing else counts.
-- No sighting scores twice. A new find adds its points, any other claim leaves the score alone, and neither a claim nor a tip loses a find.
-- A find that's recorded as upside down or backward really is.
-- For any sighting, there's a zoom at which the roll's layout has all eight notes within the width of the screen, each at least two columns wide. At any zoom, the layout never runs one note's solid bar into another's.
+The proofs are about calls that return, and don't rule out a panic. None of them reaches the painted screen.
+
+- **What counts.** If the two marked notes are the ends of a passage with the tune's intervals and proportional rhythm, in any of its four forms and in any voices, that passage counts, planted or not. Nothing else counts.
+- **Keeping finds.** No key, resize or timer loses a find, or changes the piece or the tune.
+- **The score.** No sighting scores twice. Of all your actions, only a mark that makes a new find changes the score, and it adds that find's points. Those are as given above, and are halved only if a tip showed you that sighting. Which key does which action is only tested.
+- **The disguise.** A find is taken to be upside down, backward or shared exactly when it is. The ratio by which it's stretched or quickened is true of each of its notes, and if it has none, each note is as long as written. Putting that into words is only tested.
+- **The total.** It has every sighting in the piece, each just once. The hunt is complete exactly when none is still hidden, which is just when your count reaches the total. Until then a tip always picks a hidden one.
+- **Seeing a sighting whole.** For any sighting, there's a view in which the roll's layout has all eight notes within the width of the screen, each a bar at least two columns wide, and a tip goes to that view. At any zoom, the layout never runs one note's solid bar into another's. The rows that are chosen for a short screen hold the whole range of the cursor's voice.
+- **Seeing it with no tip.** Say that a sighting takes 32 to 48 columns, and its start is on the screen. Then an arrow key that leaves the cursor within it keeps that start in view, and one that reaches its last note leaves all eight within the width, each at least two columns wide, even on the smallest screen. That each planted tune has such a zoom, and that the keys reach its notes, is only tested.
 
 ## What's only tested
-- That the composer plants real sightings, of every kind and throughout the piece, and writes thousands of notes.
-- That the total in the title includes every sighting. It's compared with a plain model.
-- Painting the layout on the screen, including which pitches are in view, and lighting up a find.
-- The keys, the cursor and the tips, the words that name a disguise, and how many points it's worth.
+- That the composer plants real sightings, of every kind and throughout the piece, and writes thousands of notes. This is tried on generated piece numbers.
+- That the zoom, move and scroll keys alone bring each planted tune whole onto the screen. A simulated player does so at 72 by 16 in generated pieces, and at five other sizes in one piece.
+- Painting. Sightings are read back from the screen in 256 colors, in 16 and under NO_COLOR, while they're hidden, marked, half lit and lit. A seam between two bars is tried in every shade.
+- The words that name a disguise, which are read back for every form and every speed that fits in a piece, and that they aren't cut short on a narrow screen.
+- The count and the score as the title shows them, which are compared with a plain tally.
+- The keys and the cursor, that a tip's sighting is the nearest, the wrong note of a near miss, and asking before q ends a hunt.
 
-The composer checks at run time that each of its notes fits in the piece.
+## What's checked at run time
+That each of the composer's notes fits in the piece and covers no other, that a tune's two ends differ in pitch and in length, and that both notes of a claim are in the piece.
 
 ## The code
 The rules are in src/tune.stet, piece.stet, sighting.stet, disguise.stet and hunt.stet. planting.stet and composer.stet write a piece, and camera.stet and roll.stet lay it out. app.stet and cursor.stet have the player's state, and view.stet has the keys and the screen, whose parts the remaining files draw.
