@@ -79,3 +79,13 @@ test "a tip shows the sighting that she's in, and not an earlier one" {
     for _ in Zoom.all { app.act(:zoom_in) }
   }
 }
+
+test "a second tip, asked for on the first note of the one she was shown, halves nothing more" {
+  var app = after([])
+  giant = composer.compose(1).planted[1]
+  walk_to(edit app, giant.notes[middle])
+  app.act(:tip)
+  walk_to(edit app, giant.first())
+  app.act(:tip)
+  expect app.hunt.tipped == [giant]
+}
