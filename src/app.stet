@@ -88,6 +88,15 @@ spec fn App.has_tipped(self, before: Hunt) -> Bool {
   }
 }
 
+// If she asks for a tip on a note of a hidden sighting, she isn't charged for one somewhere else.
+spec fn App.tip_stays_with(self, note: Note, before: Hunt) -> Bool {
+  every found: Sighting {
+    if before.hides(found) and found.notes.has(note) {
+      @notice is some(:tip(shown)) and shown.notes.has(note)
+    }
+  }
+}
+
 // The same number always gives the same game.
 pub fn App.new(piece_number: u32) -> App {
   composition = composer.compose(piece_number)
@@ -137,6 +146,7 @@ pub fn App.act(edit self, action: Action) {
 
   // Nothing halves her points but a tip that she asked for.
   claim if action is :tip { @has_tipped(old @hunt) } else { @hunt.tipped == old @hunt.tipped }
+  claim if action is :tip { @tip_stays_with(old @cursor.note, old @hunt) }
   claim if @notice is some(:tip(hidden)) { @camera == roll.best_view(hidden, old @camera.columns) }
 
   // This is the step that roll.is_seen_whole_after_a_walk is about.
@@ -192,6 +202,7 @@ fn App.mark_note(edit self) {
 fn App.give_tip(edit self) {
   claim @hunt.finds == old @hunt.finds and @hunt.earnings() == old @hunt.earnings()
   claim @has_tipped(old @hunt)
+  claim @tip_stays_with(old @cursor.note, old @hunt)
   claim if @notice is some(:tip(shown)) { @camera == roll.best_view(shown, old @camera.columns) }
 
   hidden = @sightings.filter(found => not @hunt.has_found(found.notes))
