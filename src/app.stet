@@ -198,6 +198,11 @@ fn App.mark_note(edit self) {
   @notice = :verdict(verdict)
 }
 
+// No sighting is nearer than one that has the cursor's own note.
+fn distance(cursor: Cursor, found: Sighting) -> (Bool, Int) {
+  (not found.notes.has(cursor.note), (found.notes[middle].start - cursor.tick).abs())
+}
+
 // Shows the whole of the nearest sighting that's still hidden, with the cursor in the middle of it.
 fn App.give_tip(edit self) {
   claim @hunt.finds == old @hunt.finds and @hunt.earnings() == old @hunt.earnings()
@@ -206,9 +211,14 @@ fn App.give_tip(edit self) {
   claim if @notice is some(:tip(shown)) { @camera == roll.best_view(shown, old @camera.columns) }
 
   hidden = @sightings.filter(found => not @hunt.has_found(found.notes))
-  nearest = hidden.min_by(found => (found.notes[middle].start - @cursor.tick).abs()) else {
+  nearest = hidden.min_by(found => distance(@cursor, found)) else {
     @notice = :nothing_left
     return
+  }
+
+  // Whatever is hidden is in that list, so it was compared with the nearest.
+  prove every found: Sighting {
+    if @hunt.hides(found) { hidden.has(found) }
   }
 
   @hunt.tip_off(nearest)

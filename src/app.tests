@@ -89,3 +89,16 @@ test "a second tip, asked for on the first note of the one she was shown, halves
   app.act(:tip)
   expect app.hunt.tipped == [giant]
 }
+
+test "from a note that's in no sighting, a tip shows the nearest in time" {
+  var app = after([:zoom_in])
+  while app.cursor.tick < total_ticks - 64 {
+    app.act(:page_forward)
+    if app.sightings.any(found => found.notes.has(app.cursor.note)) { continue }
+
+    var tipped = copy app
+    tipped.act(:tip)
+    distances = app.sightings.map(found => (found.notes[4].start - app.cursor.tick).abs())
+    expect (tipped.cursor.tick - app.cursor.tick).abs() == distances.min()
+  }
+}

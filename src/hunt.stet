@@ -56,7 +56,7 @@ pub fn Hunt.score(self) -> Int {
 }
 
 pub fn Hunt.tip_off(edit self, hidden: Sighting) {
-  require not @has_found(hidden.notes)
+  proved require not @has_found(hidden.notes)
   claim @finds == old @finds and @earnings() == old @earnings()
   claim every other: Sighting {
     @tipped.has(other) == (other == hidden or (old @tipped).has(other))
