@@ -377,3 +377,16 @@ test "on a narrow screen, the list of finds leaves out voices that it would cut 
 
   expect shortened > 0
 }
+
+// Piece 8119 has an accident in the tenor, whose middle note alone is the alto's.
+test "on the smallest screen, a tip shows all of a sighting that leaves the cursor's voice" {
+  var game = Game.new((72, 16), 8119)
+  planted = composer.compose(8119).planted
+  accident = copy game.app.sightings.first_where(found => not planted.has(found))
+    else panic("piece 8119 no longer has an accident, so choose another")
+  _ = game.press("+")
+  game.go_to(accident.first())
+  _ = game.press("t")
+  expect game.app.notice == :tip(accident)
+  expect game.shows_whole(accident)
+}
