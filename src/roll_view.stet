@@ -10,6 +10,7 @@ import ./piece {
 import ./pixels { Pixel }
 import ./planting { register }
 import ./roll
+import ./sighting { plays }
 
 // For the pitch names, to the left of the roll.
 pub const gutter = 3
@@ -74,13 +75,18 @@ fn pixel(app: App, pitch: Pitch, column: Int) -> Pixel {
   }
 }
 
+// Returns whether the pitch is in view, with two pitches in each row.
+spec fn is_in_rows(pitch: Int, hidden_above: Int, rows: Int) -> Bool {
+  top = pitch_count - 1 - 2 * hidden_above
+  top - 2 * rows < pitch <= top
+}
+
 // If the rows can't hold every pitch, they're centered on the cursor's voice.
-fn rows_hidden_above(rows: Int, voice: Voice) -> Int {
+fn rows_above_voice(rows: Int, voice: Voice) -> Int {
   // They hold all of its register, and the step beyond it that a shared tune may take.
-  spec top = pitch_count - 1 - 2 * result
   claim if rows >= min_rows {
     every pitch in 0..pitch_count {
-      if register(voice).0 - 1 <= pitch <= register(voice).1 + 1 { top - 2 * rows < pitch <= top }
+      if register(voice).0 - 1 <= pitch <= register(voice).1 + 1 { is_in_rows(pitch, result, rows) }
     }
   }
 
@@ -89,9 +95,22 @@ fn rows_hidden_above(rows: Int, voice: Voice) -> Int {
   (middle_row - rows / 2).clamp(0, max(pitch_count / 2 - rows, 0))
 }
 
+fn rows_hidden_above(rows: Int, app: App) -> Int {
+  // A tip shows every note of its sighting, whichever voices they're in.
+  claim if app.notice is some(:tip(shown)) {
+    if rows >= min_rows and plays(shown.notes, app.hunt.tune, shown.form) {
+      every note in shown.notes { is_in_rows(note.pitch, result, rows) }
+    }
+  } else {
+    result == rows_above_voice(rows, app.cursor.note.voice)
+  }
+
+  rows_above_voice(rows, app.cursor.note.voice)
+}
+
 pub fn draw(edit frame: Frame, top: Int, rows: Int, app: App, has_color: Bool) {
   pitches_per_row = if rows == pitch_count { 1 } else { 2 }
-  hidden = rows_hidden_above(rows, app.cursor.note.voice)
+  hidden = rows_hidden_above(rows, app)
   for row in 0..rows {
     upper = pitch_count - 1 - (hidden + row) * pitches_per_row
     lower = upper - (pitches_per_row - 1)
