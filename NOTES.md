@@ -24,7 +24,7 @@
 - A tip shows the hidden sighting that has the cursor's note. If none has, it shows the one whose fifth note starts nearest in time, in any voice. Asking again for the same one costs nothing more.
 - Marking the same note twice takes the mark back, and so does a tip.
 - From far away, the cursor skips haze that's in its own column, but never a bar.
-- With 39 rows or more, each pitch has a row. With fewer, two pitches share a row, and below 24 the roll shows the pitches around the cursor's voice. Spare rows list the latest finds.
+- With 39 rows or more, each pitch has a row. With fewer, two pitches share a row, and below 24 the roll shows the pitches around the cursor's voice. A tip moves it up or down if its sighting needs that, until the next key. Spare rows list the latest finds.
 - Under NO_COLOR the voices look alike, and finds are brighter than the other notes.
 - Nothing is saved, so q asks first if an unfinished hunt has finds. The score is printed on the way out. Ctrl-C leaves at once, with exit code 130.
 - There's no sound.

@@ -35,7 +35,7 @@ The proofs are about calls that return, and don't rule out a panic. None of them
 - **The score.** No sighting scores twice. Of all your actions, only a mark that makes a new find changes the score, and it adds that find's points. Those are as given above, and are halved only if a tip showed you that sighting. Which key does which action is only tested.
 - **The disguise.** A find is taken to be upside down, backward or shared exactly when it is. The ratio by which it's stretched or quickened is true of each of its notes, and if it has none, each note is as long as written. Putting that into words is only tested.
 - **The total.** It has every sighting in the piece, each just once. The hunt is complete exactly when none is still hidden, which is just when your count reaches the total. Until then a tip always picks a hidden one. If the cursor is on a note of a hidden one, the tip picks one that has that note.
-- **Seeing a sighting whole.** For any sighting, there's a view in which the roll's layout has all eight notes within the width of the screen, each a bar at least two columns wide, and a tip goes to that view. At any zoom, the layout never runs one note's solid bar into another's. The rows that are chosen for a short screen hold the whole range of the cursor's voice.
+- **Seeing a sighting whole.** For any sighting, there's a view in which the roll's layout has all eight notes within the width of the screen, each a bar at least two columns wide, and a tip goes to that view. At any zoom, the layout never runs one note's solid bar into another's. The rows that are chosen for a short screen hold all eight notes while a tip is shown, and at any other time the whole range of the cursor's voice.
 - **Seeing it with no tip.** Say that a sighting takes 32 to 48 columns, and its start is on the screen. Then an arrow key that leaves the cursor within it keeps that start in view, and one that reaches its last note leaves all eight within the width, each at least two columns wide, even on the smallest screen. That each planted tune has such a zoom, and that the keys reach its notes, is only tested.
 
 ## What's only tested

@@ -75,6 +75,9 @@ fn pixel(app: App, pitch: Pitch, column: Int) -> Pixel {
   }
 }
 
+// Counts from the top, with two pitches in each row.
+fn row_of(pitch: Pitch) -> Int { (pitch_count - 1 - pitch) / 2 }
+
 // Returns whether the pitch is in view, with two pitches in each row.
 spec fn is_in_rows(pitch: Int, hidden_above: Int, rows: Int) -> Bool {
   top = pitch_count - 1 - 2 * hidden_above
@@ -91,8 +94,7 @@ fn rows_above_voice(rows: Int, voice: Voice) -> Int {
   }
 
   (low, high) = register(voice)
-  middle_row = (pitch_count - 1 - (low + high) / 2) / 2
-  (middle_row - rows / 2).clamp(0, max(pitch_count / 2 - rows, 0))
+  (row_of((low + high) / 2) - rows / 2).clamp(0, max(pitch_count / 2 - rows, 0))
 }
 
 fn rows_hidden_above(rows: Int, app: App) -> Int {
@@ -105,7 +107,12 @@ fn rows_hidden_above(rows: Int, app: App) -> Int {
     result == rows_above_voice(rows, app.cursor.note.voice)
   }
 
-  rows_above_voice(rows, app.cursor.note.voice)
+  usual = rows_above_voice(rows, app.cursor.note.voice)
+  some(:tip(shown)) = app.notice else return usual
+
+  // The roll moves no farther than it has to, since the next key brings it back.
+  (low, high) = shown.pitch_range()
+  usual.clamp(row_of(low) + 1 - rows, row_of(high))
 }
 
 pub fn draw(edit frame: Frame, top: Int, rows: Int, app: App, has_color: Bool) {

@@ -10,6 +10,16 @@ pub fn Sighting.last(self) -> Note { @notes[note_count - 1] }
 // The number of ticks that it lasts.
 pub fn Sighting.span(self) -> Int { @last().end() - @first().start }
 
+// Its lowest and highest pitch.
+pub fn Sighting.pitch_range(self) -> (Pitch, Pitch) {
+  claim every note in @notes { result.0 <= note.pitch <= result.1 }
+  claim @notes.any(note => note.pitch == result.0) and @notes.any(note => note.pitch == result.1)
+
+  lowest = @notes.min_by(note => note.pitch) else panic("a sighting has notes")
+  highest = @notes.max_by(note => note.pitch) else panic("a sighting has notes")
+  (lowest.pitch, highest.pitch)
+}
+
 // The rule of the game. The notes follow one another, their intervals are the tune's in this form,
 // and their lengths are in proportion to the tune's. Their voices don't matter.
 pub spec fn plays(notes: [Note], tune: Tune, form: Form) -> Bool {
