@@ -390,3 +390,11 @@ test "on the smallest screen, a tip shows all of a sighting that leaves the curs
   expect game.app.notice == :tip(accident)
   expect game.shows_whole(accident)
 }
+
+test "the ruler doesn't cut bar 129's number short at the right edge" {
+  // This scrolls bar 129 to the last three columns, which have no room for its number.
+  var game = Game.new((72, 16))
+  _ = game.press("----")
+  while game.app.camera.column_of(128 * piece.ticks_per_bar) > 66 { game.tap('l') }
+  expect game.press("").text().lines()[roll_top - 1].words().last() == "▏"
+}
