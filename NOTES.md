@@ -20,7 +20,7 @@
 - Two sightings that share some notes both score. Two voices never sound the same pitch at once, so one passage can't be claimed again in another voice.
 - A tune's first and last notes differ in pitch and in length, so a sighting has just one form.
 - Moving the tune to another pitch isn't named, and earns no points. Half points are rounded down.
-- A name is never cut short. Under the roll, one that doesn't fit shrinks to a diamond, and elsewhere it leaves out its voices.
+- A name is never cut short. Under the roll, one that doesn't fit shrinks to a diamond, and elsewhere it leaves out its voices. On the ruler, a bar's number that doesn't fit is left out.
 - A tip shows the hidden sighting that has the cursor's note. If none has, it shows the one whose fifth note starts nearest in time, in any voice. Asking again for the same one costs nothing more.
 - Marking the same note twice takes the mark back, and so does a tip.
 - From far away, the cursor skips haze that's in its own column, but never a bar.

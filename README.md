@@ -43,6 +43,7 @@ The proofs are about calls that return, and don't rule out a panic. None of them
 - That the zoom, move and scroll keys alone bring each planted tune whole onto the screen. A simulated player does so at 72 by 16 in generated pieces, and at five other sizes in one piece.
 - Painting. Sightings are read back from the screen in 256 colors, in 16 and under NO_COLOR, while they're hidden, marked, half lit and lit. A seam between two bars is tried in every shade.
 - The words that name a disguise, which are read back for every form and every speed that fits in a piece, and that they aren't cut short on a narrow screen.
+- The bar numbers on the ruler, which are read back at every zoom as it scrolls.
 - The count and the score as the title shows them, which are compared with a plain tally.
 - The keys and the cursor, that a tip asked for between sightings shows the nearest, the wrong note of a near miss, and asking before q ends a hunt.
 

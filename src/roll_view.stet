@@ -31,7 +31,10 @@ pub fn draw_ruler(edit frame: Frame, row: Int, app: App) {
     bar = stripe * bars_per_stripe(app.camera)
     column = app.camera.column_of(bar * ticks_per_bar)
     if 0 <= column < app.camera.columns {
-      frame.put(gutter + column, row, "▏{bar + 1}", ink(palette.quiet))
+      // Part of a number would be taken for another bar's.
+      label = "▏{bar + 1}"
+      has_room = column + label.char_count() <= app.camera.columns
+      frame.put(gutter + column, row, if has_room { label } else { "▏" }, ink(palette.quiet))
     }
   }
 }
