@@ -398,3 +398,14 @@ test "the ruler doesn't cut bar 129's number short at the right edge" {
   while game.app.camera.column_of(128 * piece.ticks_per_bar) > 66 { game.tap('l') }
   expect game.press("").text().lines()[roll_top - 1].words().last() == "▏"
 }
+
+test "Backspace takes a mark back, whichever byte the terminal sends for it" {
+  var game = Game.new()
+  expect game.press(" ").text().contains("Now mark the other end")
+  _ = game.press(each("\x7f", "\x08"))
+  expect game.app.mark is none
+}
+
+test "Shift and an arrow close the help, as it says that any key does" {
+  expect screen_after("?\x1b[1;2C").contains("THE TUNE")
+}
