@@ -409,3 +409,19 @@ test "Backspace takes a mark back, whichever byte the terminal sends for it" {
 test "Shift and an arrow close the help, as it says that any key does" {
   expect screen_after("?\x1b[1;2C").contains("THE TUNE")
 }
+
+test "every key closes the help and does nothing else, but for Ctrl-C, Ctrl-Z and Ctrl-L" {
+  var game = Game.new((72, 16))
+  _ = game.press(" l")
+  before = copy game.app
+  keys = List.filled_by(26, at => Key.char(Char(u8(Int('a') + at))))
+    + [:char(' '), :char('?'), :enter, :tab, :backspace, :escape, :left, :end, :function(1)]
+  mods = each(tui.Mods.plain, tui.Mods.shift, tui.Mods.ctrl, tui.Mods.alt, tui.Mods.ctrl_shift)
+  for key in keys {
+    if mods is :ctrl and key is :char('c' | 'z' | 'l') { continue }
+    expect game.press("?").text().contains("Press any key")
+    game.session.send_event(:key(key, mods))
+    expect game.press("").text().contains("THE TUNE")
+    expect game.app == before
+  }
+}
