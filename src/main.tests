@@ -53,3 +53,12 @@ test "the roll is drawn without color under NO_COLOR, and only then" {
   Stdin.after(1s, "q")
   expect main() == 0 and Stdout.out.contains("●") == has_no_color
 }
+
+test "Ctrl-Z and Ctrl-L are left to the terminal" {
+  run_as_written()
+  Stdin.after(1s, each("\x1a", "\x0c"))
+  Stdin.after(2s, "q")
+
+  // Either one has the screen drawn again, and the game never sees it, so the welcome stays.
+  expect main() == 0 and Stdout.out.utf8_lossy().count("Press Space on") == 2
+}

@@ -1,6 +1,6 @@
 // What the screen shows, and what each key does.
 import extra/term_ui as ui
-import extra/tui { Frame, Key }
+import extra/tui { Frame, Key, Mods }
 import ./app { Action, App }
 import ./cards
 import ./palette { ink }
@@ -37,6 +37,14 @@ table action_for(key: Key) -> Action? {
   else                                   => none
 }
 
+fn action_with(key: Key, mods: Mods) -> Action? {
+  match (key, mods) {
+    (_, :plain) => action_for(key)
+    (:char('h'), :ctrl) => action_for(:backspace)  // Some terminals send this for Backspace.
+    else => none
+  }
+}
+
 const key_line = "←↑↓→ move  [] scroll  -+ zoom  space mark  t tip  ? help  q quit"
 const lighting_beat = 70ms
 
@@ -70,9 +78,11 @@ pub fn show(edit app: App, has_color: Bool) {
     roll_columns = columns - roll_view.gutter
     if roll_columns != app.camera.columns { app.resize(roll_columns) }
     ui.intercept_keys(event => {
+      :key(key, mods) = event else return false
+
       // Ctrl-C, Ctrl-Z and Ctrl-L keep their usual meanings.
-      :key(key, :plain) = event else return false
-      press(edit app, key)
+      if mods is :ctrl and key is :char('c' | 'z' | 'l') { return false }
+      press(edit app, key, mods)
       true
     })
 
@@ -82,10 +92,10 @@ pub fn show(edit app: App, has_color: Bool) {
   if app.notes_to_light > 0 and ui.every("lighting", lighting_beat) { app.light_next_note() }
 }
 
-fn press(edit app: App, key: Key) {
+fn press(edit app: App, key: Key, mods: Mods) {
   claim app.hunt.keeps(old app.hunt)
 
-  if app.notice != :help and action_for(key) is some(action) {
+  if app.notice != :help and action_with(key, mods) is some(action) {
     app.act(action)
   } else {
     app.dismiss_notice()
