@@ -31,6 +31,7 @@ A find is worth 10 points, and 5 more for each of these: upside down, backward, 
 The proofs are about calls that return, and don't rule out a panic. None of them reaches the painted screen.
 
 - **What counts.** If the two marked notes are the ends of a passage with the tune's intervals and proportional rhythm, in any of its four forms and in any voices, that passage counts, planted or not. Nothing else counts.
+- **The mark.** A first mark is on the cursor's note. It stays there until you mark again, take it back or get a tip, however you move, scroll or zoom.
 - **Keeping finds.** No key, resize or timer loses a find, or changes the piece or the tune.
 - **The score.** No sighting scores twice. Of all your actions, only a mark that makes a new find changes the score, and it adds that find's points. Those are as given above, and are halved only if a tip showed you that sighting. Which key does which action is only tested.
 - **The disguise.** A find is taken to be upside down, backward or shared exactly when it is. The ratio by which it's stretched or quickened is true of each of its notes, and if it has none, each note is as long as written. Putting that into words is only tested.

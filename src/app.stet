@@ -51,6 +51,7 @@ pub type App {
 
   // Only a mark or a tip changes the hunt at all.
   claim every method except [act, mark_note, give_tip] { @hunt == old @hunt }
+  claim every method except [act, mark_note, give_tip] { @mark == old @mark }
 
 // The score and the finds are as they were, unless she's told of a new find, which adds its points.
 spec fn App.scores_only_a_new_find(self, before: Hunt) -> Bool {
@@ -144,6 +145,14 @@ pub fn App.act(edit self, action: Action) {
     @hunt.finds == old @hunt.finds
   }
 
+  // A first mark is on the cursor's note, and stays there however she moves, scrolls or zooms.
+  claim match action {
+    :mark => if old @mark is none { @mark == old @cursor.note } else { @mark is none }
+    :unmark => @mark is none
+    :tip => if @notice is some(:tip(_)) { @mark is none } else { @mark == old @mark }
+    else => @mark == old @mark
+  }
+
   // Nothing halves her points but a tip that she asked for.
   claim if action is :tip { @has_tipped(old @hunt) } else { @hunt.tipped == old @hunt.tipped }
   claim if action is :tip { @tip_stays_with(old @cursor.note, old @hunt) }
@@ -184,6 +193,7 @@ fn App.mark_note(edit self) {
   proved require @notice is none
   claim @scores_only_a_new_find(old @hunt) and @hunt.tipped == old @hunt.tipped
   claim @has_judged(old @mark, old @cursor.note)
+  claim if old @mark is none { @mark == old @cursor.note } else { @mark is none }
 
   other_end = @mark.take() else {
     @mark = @cursor.note
@@ -208,6 +218,7 @@ fn App.give_tip(edit self) {
   claim @hunt.finds == old @hunt.finds and @hunt.earnings() == old @hunt.earnings()
   claim @has_tipped(old @hunt)
   claim @tip_stays_with(old @cursor.note, old @hunt)
+  claim if @notice is some(:tip(_)) { @mark is none } else { @mark == old @mark }
   claim if @notice is some(:tip(shown)) { @camera == roll.best_view(shown, old @camera.columns) }
 
   hidden = @sightings.filter(found => not @hunt.has_found(found.notes))
