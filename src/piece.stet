@@ -49,6 +49,10 @@ pub fn Piece.has(self, note: Note) -> Bool { @lanes[note.pitch].has(note) }
 
 // Returns false, and leaves the note out, if it would cover another.
 pub fn Piece.add(edit self, note: Note) -> Bool {
+  claim result == every other in old @lanes[note.pitch] {
+    other.end() <= note.start or note.end() <= other.start
+  }
+
   claim if result { @has(note) } else { self == old self }
   claim every other: Note {
     if other != note { @has(other) == (old self).has(other) }
