@@ -425,3 +425,33 @@ test "every key closes the help and does nothing else, but for Ctrl-C, Ctrl-Z an
     expect game.app == before
   }
 }
+
+test "each key does what README.md's table says" {
+  (keys, action) = each(
+    (["\x1b[D", "h"][..], Action.previous_note),
+    (["\x1b[C", "l"][..], Action.next_note),
+    (["\x1b[A", "k"][..], Action.voice_above),
+    (["\x1b[B", "j"][..], Action.voice_below),
+    (["\x1b[5~", "[", "H"][..], Action.page_back),
+    (["\x1b[6~", "]", "L"][..], Action.page_forward),
+    (["\x1b[H", "g"][..], Action.to_start),
+    (["\x1b[F", "G"][..], Action.to_end),
+    (["-"][..], Action.zoom_out),
+    (["+"][..], Action.zoom_in),
+    ([" ", "\r"][..], Action.mark),
+    (["\x1b", "\x7f"][..], Action.unmark),
+    (["t"][..], Action.tip),
+    (["?"][..], Action.help),
+    (["q"][..], Action.quit),
+  )
+
+  for key in keys {
+    // Away from the start and with a mark, no two actions have the same effect.
+    var game = Game.new()
+    _ = game.press("]]]] l")
+    var expected = copy game.app
+    expected.act(action)
+    _ = game.press(key)
+    expect game.app == expected
+  }
+}
