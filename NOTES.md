@@ -4,6 +4,8 @@
 - **Are intervals counted in semitones or in scale steps?** In scale steps, as a fugue's answer is. The piece stays in C major, so any third matches any other third, and a tune keeps its shape on the screen wherever it's moved.
 - **What is a passage?** Eight notes, each of which starts as the one before it ends. They may be in any voices, and whatever else sounds meanwhile doesn't matter.
 - **Which disguises are allowed?** Any starting pitch, upside down, backward, stretched or quickened by any ratio, and shared between any voices, in any combination.
+- **May a scroll pass over music unseen?** The cursor stays in its voice and on the screen, so a scroll that lands in a rest goes on to the next note. At the closest zoom on 80 columns, that skips part of about one piece in twenty, such as two bars near bar 187 in the alto of piece 105. The cursor could change voice instead, which would also let Home show bar 1 from the tenor or the bass, but the arrows would then follow another voice than the one she chose.
+- **Must notes be distinct at every zoom, or only at some?** At some, as the spec says. A note that's one column wide, and whose pitch comes again at once, is drawn faint so that the two don't merge. At the opening zoom, that happens to a planted tune in about one piece in twenty, and one zoom closer shows it in full. The composer could instead avoid repeating a tune's last pitch, which would change those pieces.
 
 ## Rules that must always hold
 1. If I mark the first and last notes of a passage that has the tune's intervals and proportional rhythm under an allowed disguise, it counts, whether or not anyone planted it.

@@ -16,8 +16,8 @@ It needs a terminal of at least 72 by 16, and looks best with 256 colors and 24 
 |-|-|
 | ← → or h l | Go to the previous or next note |
 | ↑ ↓ or k j | Go to the voice above or below |
-| [ ], H L or PgUp PgDn | Scroll half a screen |
-| Home End or g G | Jump to the start or the end |
+| [ ], H L or PgUp PgDn | Scroll half a screen, and on past any rest in the cursor's voice |
+| Home End or g G | Jump to the start or the end of the cursor's voice |
 | - + | Zoom out or in |
 | Space or Enter | Mark one end of a sighting, and then the other |
 | Esc or Backspace | Take the mark back |
