@@ -455,3 +455,29 @@ test "each key does what README.md's table says" {
     expect game.app == expected
   }
 }
+
+fn bars_on_ruler(screen: Str) -> List<Int> {
+  screen.lines()[roll_top - 1].words().filter_map(label => label.trim_prefix("▏").to_int())
+}
+
+// The alto rests in bars 186 to 189.
+test "paging through piece 105 up close shows every bar, either way and from any voice" {
+  set_time_limit(120s)
+  to_voice = each("", "k", "j", "jj")
+  (to_far_end, key, last_bar) = each(("[".repeat(9), "]", 256), ("G", "[", 1))
+  var game = Game.new((80, 24), 105)
+  var bars = Set.of(bars_on_ruler(game.press("+{to_voice}{to_far_end}").text()))
+  for _ in 0..250 {
+    if bars.has(last_bar) { break }
+    left = game.app.camera.left
+    bars.extend(bars_on_ruler(game.press(key).text()))
+    expect (game.app.camera.left - left).abs() <= 38
+  }
+
+  expect bars.keys().sorted() == List.filled_by(256, index => index + 1)
+}
+
+test "scrolling back in the bass, which enters at bar 7, reaches bar 1" {
+  var game = Game.new((80, 24), 105)
+  expect bars_on_ruler(game.press("{down}{down}[[[[").text()).first() == 1
+}
