@@ -98,6 +98,30 @@ spec fn App.tip_stays_with(self, note: Note, before: Hunt) -> Bool {
   }
 }
 
+// Paging either way, no note sounds in a gap between the last screen and this one. The view never
+// turns around, and it stays put only if there's no more music on that side.
+spec fn App.has_paged(self, before: Camera, is_forward: Bool) -> Bool {
+  (earlier, later) = if is_forward { (before, @camera) } else { (@camera, before) }
+  earlier.zoom == later.zoom
+    and earlier.columns == later.columns
+    and earlier.left <= later.left
+    and every note: Note {
+      is_beyond = if is_forward {
+        note.end() > before.end()
+      } else {
+        note.start < before.tick_at(0)
+      }
+
+      is_skipped =
+        earlier.end() < later.tick_at(0) and note.sounds_during(earlier.end(), later.tick_at(0))
+      if @hunt.piece.has(note) { not is_skipped and not (is_beyond and @camera == before) }
+    }
+}
+
+spec fn App.shows_cursor(self) -> Bool {
+  @hunt.piece.has(@cursor.note) and @camera.shows(@cursor.tick)
+}
+
 // The same number always gives the same game.
 pub fn App.new(piece_number: u32) -> App {
   composition = composer.compose(piece_number)
@@ -161,6 +185,12 @@ pub fn App.act(edit self, action: Action) {
   // This is the step that roll.is_seen_whole_after_a_walk is about.
   claim if action is :next_note | :previous_note | :voice_above | :voice_below {
     @camera == (old @camera).following(@cursor.tick)
+  }
+
+  // Paging shows her all of the music, and she never loses sight of the cursor.
+  claim if action is :page_forward | :page_back {
+    @shows_cursor()
+      and if (old self).shows_cursor() { @has_paged(old @camera, action is :page_forward) }
   }
 
   answering = @notice.take()

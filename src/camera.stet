@@ -29,6 +29,11 @@ pub fn Camera.column_of(self, tick: Size) -> Int { tick / @zoom.ticks_per_column
 // Returns the first tick in this column of the screen.
 pub fn Camera.tick_at(self, column: Int) -> Int { (@left + column) * @zoom.ticks_per_column }
 
+// This is the first tick after the screen.
+pub fn Camera.end(self) -> Int { @tick_at(@columns) }
+
+pub spec fn Camera.shows(self, tick: Int) -> Bool { @tick_at(0) <= tick < @end() }
+
 // Returns a camera that has this tick in this column, or as near as the ends of the piece allow.
 pub fn placing(tick: Size, column: Int, zoom: Zoom, columns: Columns) -> Camera {
   max_left = max(total_ticks / zoom.ticks_per_column - columns, 0)
