@@ -4,7 +4,6 @@
 - **Are intervals counted in semitones or in scale steps?** In scale steps, as a fugue's answer is. The piece stays in C major, so any third matches any other third, and a tune keeps its shape on the screen wherever it's moved.
 - **What is a passage?** Eight notes, each of which starts as the one before it ends. They may be in any voices, and whatever else sounds meanwhile doesn't matter.
 - **Which disguises are allowed?** Any starting pitch, upside down, backward, stretched or quickened by any ratio, and shared between any voices, in any combination.
-- **May a scroll pass over music unseen?** The cursor stays in its voice and on the screen, so a scroll that lands in a rest goes on to the next note. At the closest zoom on 80 columns, that skips part of about one piece in twenty, such as two bars near bar 187 in the alto of piece 105. The cursor could change voice instead, which would also let Home show bar 1 from the tenor or the bass, but the arrows would then follow another voice than the one she chose.
 - **Must notes be distinct at every zoom, or only at some?** At some, as the spec says. A note that's one column wide, and whose pitch comes again at once, is drawn faint so that the two don't merge. At the opening zoom, that happens to a planted tune in about one piece in twenty, and one zoom closer shows it in full. The composer could instead avoid repeating a tune's last pitch, which would change those pieces.
 
 ## Rules that must always hold
@@ -14,6 +13,8 @@
 4. I can see every planted tune whole at some zoom, with its notes distinct, and I need no tip for that.
 5. A find is named for the disguise that it really has.
 6. Every piece has thousands of notes, with the tune hidden throughout: upside down, backward, quick, stretched, shared, and once over a hundred bars in the bass.
+7. Paging from one end of a piece to the other shows me every moment at which a note sounds, at any zoom and screen size, from any voice.
+8. After a scroll, my cursor is on a note that's on the screen, and my mark is where I left it.
 
 ## Other rules that a player would notice
 - A piece has 256 bars, with 24 planted tunes and six decoys. A decoy has one wrong inner note.
@@ -25,7 +26,10 @@
 - A name is never cut short. Under the roll, one that doesn't fit shrinks to a diamond, and elsewhere it leaves out its voices. On the ruler, a bar's number that doesn't fit is left out.
 - A tip shows the hidden sighting that has the cursor's note. If none has, it shows the one whose fifth note starts nearest in time, in any voice. Asking again for the same one costs nothing more.
 - Marking the same note twice takes the mark back, and so does a tip.
-- From far away, the cursor skips haze that's in its own column, but never a bar.
+- A scroll moves the view by half the roll's width, or by less at an end of the piece or to make room behind the cursor. It goes farther only if the screen would have no note, and then just until one shows.
+- A scroll lands half the roll's width from the cursor. The cursor takes the note of her own voice that's nearest to that moment, of those on the screen. If there's none, it borrows the nearest in any voice, the higher voice on a tie. A note is on the screen if any of its time is, even as haze.
+- An arrow key, a mark or a tip makes the cursor's voice her own, even if the key does nothing else. A zoom, a resize, Esc and the help don't.
+ the cursor skips haze that's in its own column, but never a bar.
 - With 39 rows or more, each pitch has a row. With fewer, two pitches share a row, and below 24 the roll shows the pitches around the cursor's voice. A tip moves it up or down if its sighting needs that, until the next key. Spare rows list the latest finds.
 - Under NO_COLOR the voices look alike, and finds are brighter than the other notes.
 - Nothing is saved, so q asks first if an unfinished hunt has finds. The score is printed on the way out. Ctrl-C leaves at once, with exit code 130.

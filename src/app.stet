@@ -1,9 +1,9 @@
 // The state of a game, and what the player can do to it. This module knows nothing about keys.
-import ./camera { Camera, Columns, Zoom }
+import ./camera { Camera, Columns, Direction, Zoom }
 import ./composer
 import ./cursor { Cursor }
 import ./hunt { Hunt, Verdict, earned, has_ends }
-import ./piece { Note, total_ticks }
+import ./piece { Note, Voice, total_ticks }
 import ./roll
 import ./sighting { Sighting, is_sighting, lists_all }
 import ./tune { note_count }
@@ -36,6 +36,7 @@ pub type App {
   pub readonly hunt: Hunt,
   pub readonly sightings: List<Sighting>,  // all that there are, planted or not
   pub readonly cursor: Cursor,
+  own_voice: Voice,  // A scroll borrows another while this one has no note on the screen.
   pub readonly camera: Camera,
   pub readonly mark: Note? = none,  // one end of the passage that she's about to claim
   pub readonly notice: Notice? = :welcome,
@@ -43,6 +44,7 @@ pub type App {
   pub readonly notes_to_light: Size = 0,  // The newest find lights up a note at a time.
 }
   claim lists_all(@sightings, @hunt.piece, @hunt.tune)
+  claim @camera.is_within_piece()
 
   // Whatever she does, she keeps her finds, the piece and the tune.
   claim every method {
@@ -102,20 +104,23 @@ spec fn App.tip_stays_with(self, note: Note, before: Hunt) -> Bool {
 // turns around, and it stays put only if there's no more music on that side.
 spec fn App.has_paged(self, before: Camera, is_forward: Bool) -> Bool {
   (earlier, later) = if is_forward { (before, @camera) } else { (@camera, before) }
+  (from, to) = if is_forward { (before.end(), total_ticks) } else { (0, before.tick_at(0)) }
   earlier.zoom == later.zoom
     and earlier.columns == later.columns
-    and earlier.left <= later.left
-    and every note: Note {
-      is_beyond = if is_forward {
-        note.end() > before.end()
-      } else {
-        note.start < before.tick_at(0)
-      }
+    and (later.tick_at(0) <= earlier.end()
+      or @hunt.piece.is_silent(earlier.end(), later.tick_at(0)))
+    and (earlier.left < later.left or (@camera == before and @hunt.piece.is_silent(from, to)))
+}
 
-      is_skipped =
-        earlier.end() < later.tick_at(0) and note.sounds_during(earlier.end(), later.tick_at(0))
-      if @hunt.piece.has(note) { not is_skipped and not (is_beyond and @camera == before) }
-    }
+// If the view went more than half a screen, all is silent from where it would have been to the
+// column that came in last.
+spec fn App.leaps_only_silence(self, before: Camera) -> Bool {
+  half = before.columns / 2
+  if @camera.left > before.left + half {
+    @hunt.piece.is_silent(before.tick_at(half), @camera.tick_at(before.columns - 1))
+  } else if @camera.left < before.left - half {
+    @hunt.piece.is_silent(@camera.tick_at(1), before.tick_at(before.columns - half))
+  }
 }
 
 spec fn App.shows_cursor(self) -> Bool {
@@ -125,11 +130,13 @@ spec fn App.shows_cursor(self) -> Bool {
 // The same number always gives the same game.
 pub fn App.new(piece_number: u32) -> App {
   composition = composer.compose(piece_number)
+  opening = composition.planted[0].first()
   App {
     piece_number,
     sightings: sighting.all(composition.piece, composition.tune),
     hunt: Hunt.new(composition.piece, composition.tune),
-    cursor: cursor.on(composition.planted[0].first()),
+    cursor: cursor.on(opening),
+    own_voice: opening.voice,
     camera: Camera { zoom: :sixteenth, left: 0, columns: camera.min_columns },
   }
 }
@@ -190,18 +197,19 @@ pub fn App.act(edit self, action: Action) {
   // Paging shows her all of the music, and she never loses sight of the cursor.
   claim if action is :page_forward | :page_back {
     @shows_cursor()
-      and if (old self).shows_cursor() { @has_paged(old @camera, action is :page_forward) }
+      and if (old self).shows_cursor() {
+        @has_paged(old @camera, action is :page_forward) and @leaps_only_silence(old @camera)
+      }
   }
 
   answering = @notice.take()
-  half_screen = @camera.columns / 2 * @camera.zoom.ticks_per_column
   match action {
     :next_note => @step_to(@cursor.next(@hunt.piece, @camera))
     :previous_note => @step_to(@cursor.previous(@hunt.piece, @camera))
     :voice_above => @step_to(@cursor.in_neighbor(@hunt.piece, 1))
     :voice_below => @step_to(@cursor.in_neighbor(@hunt.piece, -1))
-    :page_forward => @scroll_by(half_screen)
-    :page_back => @scroll_by(-half_screen)
+    :page_forward => @scroll(:forward)
+    :page_back => @scroll(:back)
     :to_start => @scroll_by(-total_ticks)
     :to_end => @scroll_by(total_ticks)
     :zoom_in => if @camera.zoom.closer() is some(zoom) { @show(@cursor, zoom) }
@@ -215,6 +223,10 @@ pub fn App.act(edit self, action: Action) {
     } else {
       @has_quit = true
     }
+  }
+
+  if action is :next_note | :previous_note | :voice_above | :voice_below | :mark | :tip {
+    @own_voice = @cursor.note.voice
   }
 }
 
@@ -290,6 +302,16 @@ pub fn App.is_lit(self, note: Note) -> Bool {
 fn App.step_to(edit self, target: Cursor) {
   @cursor = target
   @camera = @camera.following(target.tick)
+}
+
+fn App.scroll(edit self, direction: Direction) {
+  claim @shows_cursor()
+  claim if (old self).shows_cursor() { @has_paged(old @camera, direction is :forward) }
+  claim if (old self).shows_cursor() { @leaps_only_silence(old @camera) }
+
+  (view, landing) = @camera.scrolled(@cursor.tick, direction)
+  @camera = view.past_silence(@hunt.piece, direction)
+  @cursor = cursor.nearest_in_view(@hunt.piece, @camera, @own_voice, landing)
 }
 
 fn App.scroll_by(edit self, ticks: Int) {

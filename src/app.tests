@@ -102,3 +102,53 @@ test "from a note that's in no sighting, a tip shows the nearest in time" {
     expect (tipped.cursor.tick - app.cursor.tick).abs() == distances.min()
   }
 }
+
+test "an arrow, a mark or a tip makes the cursor's voice her own, and nothing else does" {
+  var borrowing = App.new(105)
+  borrowing.resize(77)
+  borrowing.act(:zoom_in)
+  while borrowing.camera.tick_at(0) < 185 * piece.ticks_per_bar { borrowing.act(:page_forward) }
+  expect borrowing.cursor.note.voice == :soprano
+
+  for action in Action.all {
+    var app = copy borrowing
+    app.act(action)
+    chooses = action is :next_note | :previous_note | :voice_above | :voice_below | :mark | :tip
+    expected = if chooses { app.cursor.note.voice } else { :alto }
+
+    // This puts every voice on the screen.
+    app.resize(total_ticks)
+    app.act(:page_forward)
+    expect app.cursor.note.voice == expected
+  }
+}
+
+test "paging reaches each end, by half screens, and lands on her voice's note if one sounds" (
+  number: u32,
+  voice: Voice,
+  zoom: Zoom,
+  extra_columns: u8,
+) {
+  set_time_limit(120s)
+  var app = App.new(number)
+  app.resize(64 + Int(extra_columns))
+  app.act(:zoom_in)
+  line = app.hunt.piece.line(voice)
+  walk_to(edit app, line[0])
+  while app.camera.zoom != zoom { app.act(:zoom_out) }
+
+  half = app.camera.columns / 2
+  for (action, sign, goal) in [
+    (Action.page_forward, 1, total_ticks - 1),
+    (Action.page_back, -1, 0),
+  ] {
+    while not (0 <= app.camera.column_of(goal) < app.camera.columns) {
+      (left, landing) = (app.camera.left, app.cursor.tick + sign * half * zoom.ticks_per_column)
+      app.act(action)
+      expect 0 < sign * (app.camera.left - left) <= half
+      if line.first_where(note => note.start <= landing < note.end()) is some(note) {
+        expect app.cursor == Cursor { note, tick: landing }
+      }
+    }
+  }
+}

@@ -12,6 +12,12 @@ fn within(note: Note, tick: Int) -> Cursor {
   Cursor { note, tick: tick.clamp(note.start, note.end() - 1) }
 }
 
+fn distance(note: Note, tick: Size) -> Int {
+  claim result == max(max(note.start - tick, tick - (note.end() - 1)), 0)
+
+  (within(note, tick).tick - tick).abs()
+}
+
 // At a distance, the cursor skips the haze that shares its column, but it never skips a bar.
 fn Cursor.stops_at(self, note: Note, camera: Camera) -> Bool {
   is_legible(note, camera) or camera.column_of(note.start) != camera.column_of(@tick)
@@ -45,6 +51,39 @@ pub fn Cursor.moved_by(self, piece: Piece, ticks: Int) -> Cursor {
 // Moves to the nearest note of the voice above (1) or below (-1), if there is one.
 pub fn Cursor.in_neighbor(self, piece: Piece, direction: Int) -> Cursor {
   voice = Voice.all.get(Int(@note.voice) + direction) else return self
-  nearest = piece.line(voice).min_by(note => (within(note, @tick).tick - @tick).abs())
+  nearest = piece.line(voice).min_by(note => distance(note, @tick))
   within(nearest else return self, @tick)
+}
+
+// Of the notes on the screen, it's this voice's nearest to the tick. If the voice has none there,
+// it's any voice's nearest, and the higher voice's on a tie.
+pub spec fn is_nearest_in_view(
+  note: Note,
+  piece: Piece,
+  camera: Camera,
+  voice: Voice,
+  tick: Size,
+) -> Bool {
+  every other: Note {
+    if piece.has(other) and other.start < camera.end() and camera.tick_at(0) < other.end() {
+      (gap, other_gap) = (distance(note, tick), distance(other, tick))
+      if other.voice == voice {
+        note.voice == voice and gap <= other_gap
+      } else {
+        note.voice == voice
+          or gap < other_gap
+          or (gap == other_gap and Int(note.voice) >= Int(other.voice))
+      }
+    }
+  }
+}
+
+pub fn nearest_in_view(piece: Piece, camera: Camera, voice: Voice, tick: Size) -> Cursor {
+  claim piece.has(result.note) and camera.shows(result.tick)
+  claim is_nearest_in_view(result.note, piece, camera, voice, tick)
+
+  in_view = piece.notes().filter(note => camera.shows_part_of(note))
+  nearest = in_view.min_by(note => (note.voice != voice, distance(note, tick), -Int(note.voice)))
+    else panic("the camera never stops in a silence")
+  within(nearest, tick.clamp(camera.tick_at(0), camera.end() - 1))
 }

@@ -47,3 +47,21 @@ test "up close, it can reach every note of a piece" {
     cursor = cursor.next(piece, near)
   }
 }
+
+test "it lands on its voice's nearest note in view, though others are nearer" {
+  notes = melody(0, [10], [4]) + melody(30, [11], [4]) + melody(64, [12], [4])
+  piece = piece_of(notes + [Note { voice: :soprano, pitch: 20, start: 0, length: 64 }])
+  expect nearest_in_view(piece, near, :alto, 10) == Cursor { note: notes[0], tick: 3 }
+  expect nearest_in_view(piece, near, :alto, 20) == on(notes[1])
+  expect nearest_in_view(piece, near, :alto, 32) == Cursor { note: notes[1], tick: 32 }
+  expect nearest_in_view(piece, near, :alto, 63) == Cursor { note: notes[1], tick: 33 }
+}
+
+test "with none of its own in view, it borrows the nearest, and the higher voice's on a tie" {
+  bass = Note { voice: :bass, pitch: 0, start: 0, length: 64 }
+  tenor = Note { voice: :tenor, pitch: 16, start: 10, length: 20 }
+  alto = Note { voice: :alto, pitch: 13, start: 20, length: 10 }
+  piece = piece_of([bass, tenor, alto, Note { voice: :soprano, pitch: 20, start: 64, length: 8 }])
+  (tick, note) = each((9, bass), (10, tenor), (20, alto), (63, bass))
+  expect nearest_in_view(piece, near, :soprano, tick) == Cursor { note, tick }
+}

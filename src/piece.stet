@@ -47,6 +47,12 @@ pub fn Piece.new() -> Piece { Piece { lanes: List.filled(pitch_count, List<Note>
 
 pub fn Piece.has(self, note: Note) -> Bool { @lanes[note.pitch].has(note) }
 
+pub spec fn Piece.is_silent(self, from: Int, to: Int) -> Bool {
+  every note: Note {
+    if @has(note) { note.end() <= from or to <= note.start }
+  }
+}
+
 // Returns false, and leaves the note out, if it would cover another.
 pub fn Piece.add(edit self, note: Note) -> Bool {
   claim result == every other in old @lanes[note.pitch] {

@@ -216,18 +216,20 @@ test "every sighting is painted whole, with its notes apart, while hidden, marke
 // This is quicker than `press`, since it paints nothing.
 fn Game.tap(edit self, key: Char) { @app.act(action_for(:char(key)) else panic("no such key")) }
 
-// Takes the cursor to a note. It scrolls while that's more than a screen away.
+// Takes the cursor to a note. It scrolls while that's more than a screen away, and only then picks
+// the voice, since a scroll may borrow another.
 fn Game.go_to(edit self, target: Note) {
+  screen = @app.camera.columns * @app.camera.zoom.ticks_per_column
+  while (target.start - @app.cursor.tick).abs() > screen {
+    @tap(if @app.cursor.tick < target.start { ']' } else { '[' })
+  }
+
   while @app.cursor.note != target {
     voices_up = Int(target.voice) - Int(@app.cursor.note.voice)
-    is_far = (target.start - @app.cursor.tick).abs()
-      > @app.camera.columns * @app.camera.zoom.ticks_per_column
     if voices_up != 0 {
       @tap(if voices_up > 0 { 'k' } else { 'j' })
-    } else if @app.cursor.note.start < target.start {
-      @tap(if is_far { ']' } else { 'l' })
     } else {
-      @tap(if is_far { '[' } else { 'h' })
+      @tap(if @app.cursor.note.start < target.start { 'l' } else { 'h' })
     }
   }
 }
@@ -480,4 +482,35 @@ test "paging through piece 105 up close shows every bar, either way and from any
 test "scrolling back in the bass, which enters at bar 7, reaches bar 1" {
   var game = Game.new((80, 24), 105)
   expect bars_on_ruler(game.press("{down}{down}[[[[").text()).first() == 1
+}
+
+test "the status names a borrowed voice while the alto rests, and the alto as soon as it's back" {
+  var game = Game.new((80, 24), 105), screens_in_rest = 0
+  _ = game.press("+")
+  while game.app.camera.tick_at(0) < 185 * piece.ticks_per_bar { game.tap(']') }
+  while game.app.camera.end() <= 189 * piece.ticks_per_bar {
+    expect game.press("").text().lines()[22].starts_with("soprano ")
+    screens_in_rest += 1
+    game.tap(']')
+  }
+
+  expect screens_in_rest > 0 and game.press("").text().lines()[22].starts_with("alto ")
+}
+
+test "a mark outlasts scrolling across a rest and back, and the tune that's shared there scores" {
+  var game = Game.new((80, 24), 105)
+  found = copy game.app.sightings.first_where(
+    found => found.first().start == 182 * piece.ticks_per_bar
+  ) else panic("piece 105 has changed")
+  expect found.first().voice == :alto and found.last().end() == 188 * piece.ticks_per_bar
+
+  _ = game.press("+")
+  game.go_to(found.first())
+  game.tap(' ')
+  while game.app.camera.tick_at(0) < 190 * piece.ticks_per_bar { game.tap(']') }
+  while game.app.camera.tick_at(0) > found.last().start { game.tap('[') }
+  expect game.app.mark == found.first()
+
+  game.go_to(found.last())
+  expect game.press(" ").text().contains("+25 upside down, stretched ×3, shared")
 }
