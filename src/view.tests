@@ -11,6 +11,7 @@ import ./sighting { Sighting }
 
 const right = "\x1b[C"
 const down = "\x1b[B"
+const home = "\x1b[H"
 
 type Game { app: App, session: ui.Session, has_color: Bool = true }
 
@@ -513,4 +514,34 @@ test "a mark outlasts scrolling across a rest and back, and the tune that's shar
 
   game.go_to(found.last())
   expect game.press(" ").text().contains("+25 upside down, stretched ×3, shared")
+}
+
+test "Home shows bar 1 from the bass, and borrows the alto until the bass enters" {
+  var game = Game.new((80, 24), 105)
+  screen = game.press("{down}{down}{home}").text()
+  expect screen.lines()[roll_top - 1].starts_with("   ▏1 ")
+  expect game.app.cursor.note == game.app.hunt.piece.line(:alto)[0]
+
+  next = game.press("]").text()
+  expect bars_on_ruler(next).has(7) and next.lines()[22].trim_end() == "bass A2, bar 7"
+}
+
+test "an arrow key keeps the voice that Home borrowed, even if it can't move" {
+  var game = Game.new((80, 24), 105)
+  _ = game.press("{down}{down}{home}{each(right, "h")}]]")
+  expect game.app.cursor.note.voice == :alto
+}
+
+test "Home shows bar 1 from the tenor, whose first note is on that screen" {
+  var game = Game.new(each((80, 24), (72, 16)), 105)
+  screen = game.press("{down}{home}").text()
+  expect screen.lines()[roll_top - 1].starts_with("   ▏1 ")
+  expect screen.contains("tenor F3, bar 5")
+}
+
+test "End shows the end of the last bar from a bass that stops a bar early" {
+  var game = Game.new((80, 24), 26)
+  _ = game.press("+jjllllllllG")
+  expect game.app.camera.end() == piece.total_ticks
+  expect game.app.cursor.note == game.app.hunt.piece.line(:bass).last()
 }
