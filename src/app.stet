@@ -123,6 +123,14 @@ spec fn App.leaps_only_silence(self, before: Camera) -> Bool {
   }
 }
 
+spec fn App.shows_start(self) -> Bool {
+  @camera.shows(0) or @hunt.piece.is_silent(0, @camera.tick_at(@camera.columns - 1))
+}
+
+spec fn App.shows_end(self) -> Bool {
+  @camera.shows(total_ticks - 1) or @hunt.piece.is_silent(@camera.tick_at(1), total_ticks)
+}
+
 spec fn App.shows_cursor(self) -> Bool {
   @hunt.piece.has(@cursor.note) and @camera.shows(@cursor.tick)
 }
@@ -201,6 +209,10 @@ pub fn App.act(edit self, action: Action) {
         @has_paged(old @camera, action is :page_forward) and @leaps_only_silence(old @camera)
       }
   }
+
+  // Home and End show the piece's own ends, unless there's no note there for the cursor to be on.
+  claim if action is :to_start { @shows_start() and @shows_cursor() }
+  claim if action is :to_end { @shows_end() and @shows_cursor() }
 
   answering = @notice.take()
   match action {
