@@ -14,7 +14,7 @@
 5. A find is named for the disguise that it really has.
 6. Every piece has thousands of notes, with the tune hidden throughout: upside down, backward, quick, stretched, shared, and once over a hundred bars in the bass.
 7. Paging from one end of a piece to the other shows me every moment at which a note sounds, at any zoom and screen size, from any voice.
-8. After a scroll, my cursor is on a note that's on the screen, and my mark is where I left it.
+8. After a scroll, Home or End, my cursor is on a note that's on the screen, and my mark is where I left it.
 
 ## Other rules that a player would notice
 - A piece has 256 bars, with 24 planted tunes and six decoys. A decoy has one wrong inner note.
@@ -28,6 +28,7 @@
 - Marking the same note twice takes the mark back, and so does a tip.
 - A scroll moves the view by half the roll's width, or by less at an end of the piece or to make room behind the cursor. It goes farther only if the screen would have no note, and then just until one shows.
 - A scroll lands half the roll's width from the cursor. The cursor takes the note of her own voice that's nearest to that moment, of those on the screen. If there's none, it borrows the nearest in any voice, the higher voice on a tie. A note is on the screen if any of its time is, even as haze.
+- Home and End land on the piece's first and last moments, and the cursor takes a note as it does after a scroll. If a piece ended with a whole screen of silence, End and a scroll would stop with its last note still in view, to keep rule 8.
 - An arrow key, a mark or a tip makes the cursor's voice her own, even if the key does nothing else. A zoom, a resize, Esc and the help don't.
  the cursor skips haze that's in its own column, but never a bar.
 - With 39 rows or more, each pitch has a row. With fewer, two pitches share a row, and below 24 the roll shows the pitches around the cursor's voice. A tip moves it up or down if its sighting needs that, until the next key. Spare rows list the latest finds.

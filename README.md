@@ -14,10 +14,10 @@ It needs a terminal of at least 72 by 16, and looks best with 256 colors and 24 
 
 | Key | What it does |
 |-|-|
-| ← → or h l | Go to the previous or next note |
+| ← → or h l | Go to the previous or next note, across any rest |
 | ↑ ↓ or k j | Go to the voice above or below |
 | [ ], H L or PgUp PgDn | Scroll half a screen |
-| Home End or g G | Jump to the start or the end of the cursor's voice |
+| Home End or g G | Jump to the start or the end of the piece |
 | - + | Zoom out or in |
 | Space or Enter | Mark one end of a sighting, and then the other |
 | Esc or Backspace | Take the mark back |
@@ -25,7 +25,7 @@ It needs a terminal of at least 72 by 16, and looks best with 256 colors and 24 
 | ? | Help |
 | q | Quit |
 
-If a scroll leaves your voice with no note on the screen, the cursor borrows another voice, which the status line names, until a scroll brings yours back. An arrow key, a mark or a tip makes the cursor's voice your own.
+If a scroll or a jump leaves your voice with no note on the screen, the cursor borrows another voice, which the status line names, until a later one brings yours back. An arrow key, a mark or a tip makes the cursor's voice your own.
 
 A find is worth 10 points, and 5 more for each of these: upside down, backward, at another speed, and shared. A miss costs nothing.
 

@@ -222,10 +222,10 @@ pub fn App.act(edit self, action: Action) {
     :voice_below => @step_to(@cursor.in_neighbor(@hunt.piece, -1))
     :page_forward => @scroll(:forward)
     :page_back => @scroll(:back)
-    :to_start => @scroll_by(-total_ticks)
-    :to_end => @scroll_by(total_ticks)
-    :zoom_in => if @camera.zoom.closer() is some(zoom) { @show(@cursor, zoom) }
-    :zoom_out => if @camera.zoom.farther() is some(zoom) { @show(@cursor, zoom) }
+    :to_start => @jump_to_end(:back)
+    :to_end => @jump_to_end(:forward)
+    :zoom_in => if @camera.zoom.closer() is some(zoom) { @zoom_to(zoom) }
+    :zoom_out => if @camera.zoom.farther() is some(zoom) { @zoom_to(zoom) }
     :mark => @mark_note()
     :unmark => @mark = none
     :tip => @give_tip()
@@ -322,16 +322,26 @@ fn App.scroll(edit self, direction: Direction) {
   claim if (old self).shows_cursor() { @leaps_only_silence(old @camera) }
 
   (view, landing) = @camera.scrolled(@cursor.tick, direction)
+  @land(view, landing, direction)
+}
+
+fn App.jump_to_end(edit self, direction: Direction) {
+  claim @shows_cursor() and if direction is :forward { @shows_end() } else { @shows_start() }
+
+  tick = if direction is :forward { total_ticks - 1 } else { 0 }
+  @land(camera.placing(tick, 0, @camera.zoom, @camera.columns), tick, direction)
+}
+
+// The view is settled first, so that a rest in her voice can't drag it past the others' music.
+fn App.land(edit self, view: Camera, tick: Size, direction: Direction) {
+  proved require view.is_within_piece()
+
   @camera = view.past_silence(@hunt.piece, direction)
-  @cursor = cursor.nearest_in_view(@hunt.piece, @camera, @own_voice, landing)
+  @cursor = cursor.nearest_in_view(@hunt.piece, @camera, @own_voice, tick)
 }
 
-fn App.scroll_by(edit self, ticks: Int) {
-  @show(@cursor.moved_by(@hunt.piece, ticks), @camera.zoom)
-}
-
-// The piece moves under the cursor, which stays in its column if it can.
-fn App.show(edit self, target: Cursor, zoom: Zoom) {
-  @camera = camera.placing(target.tick, @camera.column_of(@cursor.tick), zoom, @camera.columns)
-  @step_to(target)
+// The cursor stays in its column if it can.
+fn App.zoom_to(edit self, zoom: Zoom) {
+  tick = @cursor.tick
+  @camera = camera.placing(tick, @camera.column_of(tick), zoom, @camera.columns).following(tick)
 }

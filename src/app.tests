@@ -152,3 +152,26 @@ test "paging reaches each end, by half screens, and lands on her voice's note if
     }
   }
 }
+
+test "Home and End show the ends, and go to her voice's outermost note if that's in view" (
+  number: u32,
+  voice: Voice,
+  extra_columns: u8,
+) {
+  var app = App.new(number)
+  app.resize(64 + Int(extra_columns))
+  app.act(:zoom_in)
+  line = app.hunt.piece.line(voice)
+  (first, last) = (line[0], line[line.size - 1])
+  walk_to(edit app, first)
+  for _ in Zoom.all {
+    app.act(:to_start)
+    expect app.camera.left == 0
+    expect (app.cursor == cursor.on(first)) == (first.start < app.camera.end())
+
+    app.act(:to_end)
+    expect 0 <= app.camera.column_of(total_ticks - 1) < app.camera.columns
+    expect (app.cursor.note == last) == (last.end() > app.camera.tick_at(0))
+    app.act(:zoom_out)
+  }
+}

@@ -35,19 +35,6 @@ pub fn Cursor.previous(self, piece: Piece, camera: Camera) -> Cursor {
   on(line.last_where(note => note.start < @note.start and @stops_at(note, camera)) else @note)
 }
 
-// Moves by this many ticks in the same voice, and on past any rest that it lands in.
-pub fn Cursor.moved_by(self, piece: Piece, ticks: Int) -> Cursor {
-  line = piece.line(@note.voice)
-  target = @tick + ticks
-  note = if ticks > 0 {
-    line.first_where(note => note.end() > target) else line.last()
-  } else {
-    line.last_where(note => note.start <= target) else line.first()
-  }
-
-  within(note else panic("the cursor's own note is in its voice"), target)
-}
-
 // Moves to the nearest note of the voice above (1) or below (-1), if there is one.
 pub fn Cursor.in_neighbor(self, piece: Piece, direction: Int) -> Cursor {
   voice = Voice.all.get(Int(@note.voice) + direction) else return self
@@ -57,7 +44,7 @@ pub fn Cursor.in_neighbor(self, piece: Piece, direction: Int) -> Cursor {
 
 // Of the notes on the screen, it's this voice's nearest to the tick. If the voice has none there,
 // it's any voice's nearest, and the higher voice's on a tie.
-pub spec fn is_nearest_in_view(
+spec fn is_nearest_in_view(
   note: Note,
   piece: Piece,
   camera: Camera,

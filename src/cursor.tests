@@ -21,15 +21,6 @@ test "from far away it skips haze in its column, but not a bar that starts there
   expect on(notes[4]).previous(piece, far).note == notes[2]
 }
 
-test "a leap goes on past a rest, and can land inside a long note" {
-  notes = melody(0, [10], [4]) + melody(100, [11], [200])
-  piece = piece_of(notes)
-  expect on(notes[0]).moved_by(piece, 10) == on(notes[1])
-  expect on(notes[1]).moved_by(piece, 50) == Cursor { note: notes[1], tick: 150 }
-  expect on(notes[1]).moved_by(piece, -10) == Cursor { note: notes[0], tick: 3 }
-  expect on(notes[0]).moved_by(piece, 9999).tick == 299
-}
-
 test "it keeps its place when it passes through a held note in another voice" {
   notes = melody(0, [14, 15, 16], [8, 8, 8])
   held = Note { voice: :tenor, pitch: 9, start: 0, length: 64 }
