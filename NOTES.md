@@ -1,11 +1,5 @@
 # Notes
 
-## Open questions about the spec
-- **Are intervals counted in semitones or in scale steps?** In scale steps, as a fugue's answer is. The piece stays in C major, so any third matches any other third, and a tune keeps its shape on the screen wherever it's moved.
-- **What is a passage?** Eight notes, each of which starts as the one before it ends. They may be in any voices, and whatever else sounds meanwhile doesn't matter.
-- **Which disguises are allowed?** Any starting pitch, upside down, backward, stretched or quickened by any ratio, and shared between any voices, in any combination.
-- **Must notes be distinct at every zoom, or only at some?** At some, as the spec says. A note that's one column wide, and whose pitch comes again at once, is drawn faint so that the two don't merge. At the opening zoom, that happens to a planted tune in about one piece in twenty, and one zoom closer shows it in full. The composer could instead avoid repeating a tune's last pitch, which would change those pieces.
-
 ## Rules that must always hold
 1. If I mark the first and last notes of a passage that has the tune's intervals and proportional rhythm under an allowed disguise, it counts, whether or not anyone planted it.
 2. Nothing else counts.
@@ -17,6 +11,11 @@
 8. After a scroll, Home or End, my cursor is on a note that's on the screen, and my mark is where I left it.
 
 ## Other rules that a player would notice
+- Intervals are counted in steps of the C major scale, so any third matches any other third.
+- A passage is eight notes, each of which starts as the one before it ends. They may be in any voices, and whatever else sounds meanwhile doesn't matter.
+- A disguise may have any starting pitch, any of the four forms, any ratio of speed and any sharing between voices, in any combination.
+- Notes need only be distinct at some zoom. One that's a single column wide, and whose pitch comes again at once, is drawn faint so that the two don't merge.
+- Each piece number keeps its notes.
 - A piece has 256 bars, with 24 planted tunes and six decoys. A decoy has one wrong inner note.
 - A refused claim whose two ends suit the tune says which note is the first wrong one.
 - The total in the title includes accidental sightings. About one piece in twenty has one.

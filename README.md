@@ -2,6 +2,8 @@
 
 A hunting game for the terminal. You're shown a tune of eight notes, and a piece of thousands of notes for four voices, drawn as colored bars by pitch and time. The tune hides in it at least 24 times: upside down, backward, quickened, stretched, and passed between voices. Mark a sighting's first and last notes, and it lights up and names its disguise.
 
+Intervals are counted in scale steps, so a sighting may have a minor third where the tune has a major one.
+
 Quick versions show only up close. From farther away, short notes fade into a haze and the slow versions stand out, down to one that takes 128 bars in the bass.
 
 ## Playing

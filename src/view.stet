@@ -52,6 +52,7 @@ const help_lines = [
   "The tune hides all through the piece: at any pitch, upside down,",
   "backward, quickened, stretched, or passed between voices. Zoom in",
   "for the quick ones, and far out for the slow ones. Beware of fakes.",
+  "Intervals are counted in scale steps: a minor third matches a major.",
   "",
   "← → or h l        the previous or next note",
   "↑ ↓ or k j        the voice above or below",

@@ -128,6 +128,25 @@ test "the help fits the smallest screen, and the key that closes it does nothing
   expect game.app.mark is none and not game.session.has_quit()
 }
 
+test "on the smallest screen, the help says how intervals are counted, and has all its keys" {
+  screen = screen_after("?", (72, 16))
+  expect screen.contains("Intervals are counted in scale steps")
+  for keys in [
+    "← → or h l",
+    "↑ ↓ or k j",
+    "[ ] or PgUp PgDn",
+    "Home and End",
+    "- +",
+    "Space or Enter",
+    "Esc",
+    "\n  t ",
+    key_line,
+    "Press any key to go back.",
+  ] {
+    expect screen.contains(keys)
+  }
+}
+
 test "q quits at once if there's nothing to lose, and otherwise asks first" {
   var fresh = Game.new(), game = Game.new()
   _ = fresh.press("q")
