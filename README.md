@@ -36,6 +36,8 @@ The proofs are about calls that return, and don't rule out a panic. None of them
 
 - **What counts.** If the two marked notes are the ends of a passage with the tune's intervals and proportional rhythm, in any of its four forms and in any voices, that passage counts, planted or not. Nothing else counts.
 - **The mark.** A first mark is on the cursor's note. It stays there until you mark again, take it back or get a tip, however you move, scroll or zoom.
+- **Paging.** With the cursor on the screen, at any zoom and width and in any voice, a scroll passes over no moment at which a note sounds. It moves the view the way you asked for as long as there's music beyond it, and by half the roll's width at most, unless that would show only silence. Then it stops at the first note past the silence. Home shows the start of bar 1 and End the end of the last bar, unless that screen would have no note.
+- **The cursor after a scroll, Home or End.** It's on a note of the piece, within the width of the screen. Given a voice and a moment, the note that's picked is that voice's nearest on the screen, or else any voice's nearest, the higher on a tie. Which moment a key lands on, and which voice is your own, are only tested.
 - **Keeping finds.** No key, resize or timer loses a find, or changes the piece or the tune.
 - **The score.** No sighting scores twice. Of all your actions, only a mark that makes a new find changes the score, and it adds that find's points. Those are as given above, and are halved only if a tip showed you that sighting. Which key does which action is only tested.
 - **The disguise.** A find is taken to be upside down, backward or shared exactly when it is. The ratio by which it's stretched or quickened is true of each of its notes, and if it has none, each note is as long as written. Putting that into words is only tested.
@@ -50,10 +52,10 @@ The proofs are about calls that return, and don't rule out a panic. None of them
 - The words that name a disguise, which are read back for every form and every speed that fits in a piece, and that they aren't cut short on a narrow screen.
 - The bar numbers on the ruler, which are read back at every zoom as it scrolls.
 - The count and the score as the title shows them, which are compared with a plain tally.
-- The keys and the cursor, that a tip asked for between sightings shows the nearest, the wrong note of a near miss, and asking before q ends a hunt.
+- The keys, the help, that the cursor is on the screen after every key and resize, that a tip asked for between sightings shows the nearest, the wrong note of a near miss, and asking before q ends a hunt.
 
 ## What's checked at run time
-That each of the composer's notes fits in the piece and covers no other, that a tune's two ends differ in pitch and in length, and that both notes of a claim are in the piece.
+That each of the composer's notes fits in the piece and covers no other, that a tune's two ends differ in pitch and in length, that both notes of a claim are in the piece, and that a scroll or a jump finds a note for the cursor.
 
 ## The code
 The rules are in src/tune.stet, piece.stet, sighting.stet, disguise.stet and hunt.stet. planting.stet and composer.stet write a piece, and camera.stet and roll.stet lay it out. app.stet and cursor.stet have the player's state, and view.stet has the keys and the screen, whose parts the remaining files draw.
