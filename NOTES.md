@@ -29,7 +29,7 @@
 - A scroll lands half the roll's width from the cursor. The cursor takes the note of her own voice that's nearest to that moment, of those on the screen. If there's none, it borrows the nearest in any voice, the higher voice on a tie. A note is on the screen if any of its time is, even as haze.
 - Home and End land on the piece's first and last moments, and the cursor takes a note as it does after a scroll. If a piece ended with a whole screen of silence, End and a scroll would stop with its last note still in view, to keep rule 8.
 - An arrow key, a mark or a tip makes the cursor's voice her own, even if the key does nothing else. A zoom, a resize, Esc and the help don't.
- the cursor skips haze that's in its own column, but never a bar.
+- From far away, the cursor skips haze that's in its own column, but never a bar.
 - With 39 rows or more, each pitch has a row. With fewer, two pitches share a row, and below 24 the roll shows the pitches around the cursor's voice. A tip moves it up or down if its sighting needs that, until the next key. Spare rows list the latest finds.
 - Under NO_COLOR the voices look alike, and finds are brighter than the other notes.
 - Nothing is saved, so q asks first if an unfinished hunt has finds. The score is printed on the way out. Ctrl-C leaves at once, with exit code 130.
