@@ -9,6 +9,8 @@
 6. Every piece has thousands of notes, with the tune hidden throughout: upside down, backward, quick, stretched, shared, and once over a hundred bars in the bass.
 7. Paging from one end of a piece to the other shows me every moment at which a note sounds, at any zoom and screen size, from any voice.
 8. After a scroll, Home or End, my cursor is on a note that's on the screen, and my mark is where I left it.
+9. Leaving and coming back changes nothing: I have the same finds, tips and score as if I'd played in one sitting, even if the game was killed, unless it said "Not saved".
+10. Whatever is in the folder of saved hunts, only real sightings score, each once, and no game ever removes a saved find or tip.
 
 ## Other rules that a player would notice
 - Intervals are counted in steps of the C major scale, so any third matches any other third.
@@ -32,5 +34,13 @@
 - From far away, the cursor skips haze that's in its own column, but never a bar.
 - With 39 rows or more, each pitch has a row. With fewer, two pitches share a row, and below 24 the roll shows the pitches around the cursor's voice. A tip moves it up or down if its sighting needs that, until the next key. Spare rows list the latest finds.
 - Under NO_COLOR the voices look alike, and finds are brighter than the other notes.
-- Nothing is saved, so q asks first if an unfinished hunt has finds. The score is printed on the way out. Ctrl-C leaves at once, with exit code 130.
+- A hunt is saved before the screen shows a new find or any tip, and on leaving by q, Ctrl-C or a signal. One with no find and no tip isn't saved.
+- The screen says "Not saved" while a find or a tip is unsaved, and only then does q ask first, even in a finished hunt. If only her place is unsaved, it does neither.
+- The score is printed on the way out. If the last save fails, standard error says why, and q exits with 1. Ctrl-C leaves at once, with exit code 130 either way.
+- A saved hunt is damaged if it can't be read, is cut short, or holds what play couldn't produce: another piece's hunt, no find and no tip, a find or a tip that's no sighting or is there twice, a cursor or a mark on no note, or a view that's off the piece or hides the cursor. It's never changed, and its piece is never the random one. `--new` warns of it too.
+- A save fails if the file has been damaged meanwhile, or holds a hunt that this game didn't grow from, as when the folder was out of reach at the start. Two hunts are never merged.
+- "Saved last" goes by the order of the saves, even if the clock is set back or the files are copied. Resuming a hunt and leaving it is a save.
+- If the hunt that a start with no piece would resume is open in another game, it says so and exits with 1. It doesn't try the next one.
+- With no `--saves` and no home folder, the folder counts as unusable. If `--list` can't read a folder that's there, it says why and exits with 1.
+- In the logbook, "plain" counts the sightings that have no disguise at all. Enter makes the cursor's voice her own, and moves a short roll up or down, as a tip does.
 - There's no sound.
