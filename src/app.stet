@@ -29,7 +29,14 @@ pub type Action =
   | quit
 
 // What the game has to say, until the player's next action.
-pub type Notice = welcome | verdict(Verdict) | tip(Sighting) | nothing_left | help | confirm_quit
+pub type Notice =
+  | welcome
+  | verdict(Verdict)
+  | tip(Sighting)
+  | revisit(Sighting)  // a find that she chose in the logbook
+  | nothing_left
+  | help
+  | confirm_quit
 
 pub type App {
   pub readonly piece_number: u32,
@@ -40,6 +47,7 @@ pub type App {
   pub readonly camera: Camera,
   pub readonly mark: Note? = none,  // one end of the passage that she's about to claim
   pub readonly notice: Notice? = :welcome,
+  pub readonly logbook_row: Size? = none,  // the chosen one, while the logbook is open
   pub readonly has_quit: Bool = false,
   pub readonly notes_to_light: Size = 0,  // The newest find lights up a note at a time.
 }
@@ -295,6 +303,33 @@ fn App.give_tip(edit self) {
 pub fn App.show_sighting(edit self, found: Sighting) {
   @cursor = cursor.on(found.notes[middle])
   @camera = roll.best_view(found, @camera.columns)
+}
+
+// The notice stays behind the logbook, so that she goes back to the screen that she left.
+pub fn App.open_logbook(edit self) {
+  latest = @hunt.finds.last()
+  @logbook_row = @hunt.finds_by_start().find_where(find => latest == find) else 0
+}
+
+pub fn App.close_logbook(edit self) { @logbook_row = none }
+
+pub fn App.choose_find(edit self, direction: Direction) {
+  row = (@logbook_row else return) + direction.sign
+  if 0 <= row < @hunt.finds.size { @logbook_row = row }
+}
+
+pub fn App.chosen_find(self) -> Sighting? { @hunt.finds_by_start().get(try @logbook_row) }
+
+pub fn App.revisit_chosen_find(edit self) {
+  claim if (old self).chosen_find() is some(find) {
+    @camera == roll.best_view(find, old @camera.columns) and @notice == :revisit(find)
+  }
+
+  find = @chosen_find() else return
+  @close_logbook()
+  @show_sighting(find)
+  @own_voice = @cursor.note.voice
+  @notice = :revisit(find)
 }
 
 pub fn App.light_next_note(edit self) {

@@ -3,6 +3,12 @@ import ./app { App }
 import ./piece { Note, Piece }
 import ./tune { Tune }
 
+// The keys that find any piece's opening tune.
+pub const opening_find = " lllllll "
+
+// In piece 105, these find the opening tune for 10 points, and after a tip, a quick one for 7.
+pub const two_finds = " lllllll thhhh lllllll "
+
 pub fn sample_tune() -> Tune {
   tune.from_parts([0, 4, 5, 4, 3, 2, 3, 1], [2, 3, 1, 1, 1, 2, 2, 4])
 }

@@ -77,6 +77,14 @@ pub fn Hunt.find_with(self, note: Note) -> Sighting? {
   @finds.last_where(find => find.notes.has(note))
 }
 
+// The earlier found comes first on a tie.
+pub fn Hunt.finds_by_start(self) -> List<Sighting> {
+  claim is_permutation(result, @finds)
+  claim every at in 1..result.size { result[at - 1].first().start <= result[at].first().start }
+
+  @finds.sorted_by(find => find.first().start)
+}
+
 pub spec fn has_ends(notes: [Note], a: Note, b: Note) -> Bool {
   notes.size == 8 and ((notes[0] == a and notes[7] == b) or (notes[0] == b and notes[7] == a))
 }

@@ -1,4 +1,4 @@
-import ./helpers { piece_of, plain_statement, sample_tune }
+import ./helpers { melody, piece_of, plain_statement, sample_tune }
 
 test "a sighting scores once, whichever end is marked first" {
   notes = plain_statement(0)
@@ -28,4 +28,13 @@ test "a miss scores nothing and costs nothing" {
   expect hunt.judge(notes[0], notes[7]) == :near_miss(4)
   expect hunt.judge(notes[0], notes[0]) == :not_the_tune
   expect hunt.score() == 0
+}
+
+test "finds are listed by where they start, the earlier found on a tie" {
+  (low, late) = (plain_statement(0), plain_statement(64))
+  high = melody(0, low.map(note => note.pitch + 10), low.map(note => Int(note.length)))
+  (first, second) = each((low, high), (high, low))
+  var hunt = Hunt.new(piece_of(low + high + late), sample_tune())
+  for notes in [late, first, second] { expect hunt.judge(notes[0], notes[7]) is :found(_) }
+  expect hunt.finds_by_start().map(find => find.notes) == [first, second, late]
 }

@@ -3,7 +3,7 @@ import extra/tui { Frame }
 import ./app { App }
 import ./disguise
 import ./palette { bright, ink }
-import ./piece { ticks_per_bar, total_ticks }
+import ./piece { total_ticks }
 
 pub fn summary(app: App) -> Text {
   found = app.hunt.finds.size
@@ -37,7 +37,7 @@ pub fn draw_title(edit frame: Frame, row: Int, app: App) {
 // Lists as many of the latest finds as fit, newest first.
 pub fn draw_finds(edit frame: Frame, top: Int, rows: Size, app: App) {
   for index, find in app.hunt.finds.last_items(rows).reversed() {
-    bar = "{find.first().start / ticks_per_bar + 1}".pad_start(3)
+    bar = "{find.bar()}".pad_start(3)
     place = "   bar {bar}  "
     name = disguise.name_within(find, frame.columns - place.size)
     frame.put(0, top + index, place + name, ink(palette.quiet))

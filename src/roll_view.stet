@@ -101,8 +101,8 @@ fn rows_above_voice(rows: Int, voice: Voice) -> Int {
 }
 
 fn rows_hidden_above(rows: Int, app: App) -> Int {
-  // A tip shows every note of its sighting, whichever voices they're in.
-  claim if app.notice is some(:tip(shown)) {
+  // A tip or the logbook shows every note of its sighting, whichever voices they're in.
+  claim if app.notice is some(:tip(shown) | :revisit(shown)) {
     if rows >= min_rows and plays(shown.notes, app.hunt.tune, shown.form) {
       every note in shown.notes { is_in_rows(note.pitch, result, rows) }
     }
@@ -111,7 +111,7 @@ fn rows_hidden_above(rows: Int, app: App) -> Int {
   }
 
   usual = rows_above_voice(rows, app.cursor.note.voice)
-  some(:tip(shown)) = app.notice else return usual
+  some(:tip(shown) | :revisit(shown)) = app.notice else return usual
 
   // The roll moves no farther than it has to, since the next key brings it back.
   (low, high) = shown.pitch_range()
@@ -147,7 +147,7 @@ pub fn draw(edit frame: Frame, top: Int, rows: Int, app: App, has_color: Bool) {
 // shrinks to a diamond.
 pub fn draw_names(edit frame: Frame, row: Int, app: App) {
   var next_column = app.camera.columns + 1
-  for _, find in reverse app.hunt.finds.sorted_by(find => find.first().start) {
+  for _, find in reverse app.hunt.finds_by_start() {
     column = max(app.camera.column_of(find.first().start), 0)
     is_on_screen = column < app.camera.columns and app.camera.column_of(find.last().end() - 1) >= 0
     if not is_on_screen { continue }

@@ -1,11 +1,14 @@
 // Recognizing the tune in a piece.
-import ./piece { Note, Piece, Pitch }
+import ./piece { Note, Piece, Pitch, ticks_per_bar }
 import ./tune { Form, Position, Tune, note_count, total_units }
 
 pub data Sighting { form: Form, notes: List<Note> } where notes.size == note_count
 
 pub fn Sighting.first(self) -> Note { @notes[0] }
 pub fn Sighting.last(self) -> Note { @notes[note_count - 1] }
+
+// The bar that it starts in, counting from 1.
+pub fn Sighting.bar(self) -> Int { @first().start / ticks_per_bar + 1 }
 
 // The number of ticks that it lasts.
 pub fn Sighting.span(self) -> Int { @last().end() - @first().start }

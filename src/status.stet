@@ -8,7 +8,8 @@ import ./piece { pitch_name, ticks_per_bar }
 
 pub const quit_question = "This hunt won't be saved. Press q again to quit."
 
-fn notice_text(notice: Notice, hunt: Hunt, columns: Int) -> Text {
+// Returns none if the usual line says enough.
+fn notice_text(notice: Notice, hunt: Hunt, columns: Int) -> Text? {
   match notice {
     :welcome => "The piece opens with the tune. Press Space on its first and last notes."
     :help => "Press any key to go back."
@@ -22,14 +23,21 @@ fn notice_text(notice: Notice, hunt: Hunt, columns: Int) -> Text {
     :verdict(:not_the_tune) =>
       "That isn't the tune. Mark the first and the last of its eight notes."
     :tip(hidden) => "The cursor is in one: {disguise.name(hidden)}"
+    :revisit(_) => none
     :nothing_left => "There's nothing left to find. Bravo!"
   }
 }
 
 pub fn draw(edit frame: Frame, row: Int, app: App) {
-  if app.notice is some(notice) {
+  if app.logbook_row is some(chosen) and app.notice != :confirm_quit {
+    count = app.hunt.finds.size
+    position = if count == 0 { "No finds yet." } else { "Find {chosen + 1} of {count}" }
+    return frame.put(0, row, position, ink(palette.text))
+  }
+
+  if app.notice is some(notice) and notice_text(notice, app.hunt, frame.columns) is some(text) {
     style = if notice is :verdict(:found(_)) { bright(palette.gold) } else { ink(palette.text) }
-    return frame.put(0, row, notice_text(notice, app.hunt, frame.columns), style)
+    return frame.put(0, row, text, style)
   }
 
   note = app.cursor.note

@@ -10,7 +10,7 @@ test "the narrowest screen has room for a sighting's whole name, at any speed" {
     found.notes[7].voice = :soprano
     for notice in [Notice.tip(found), :verdict(:found(found)), :verdict(:already_found(found))] {
       var frame = Frame.new((72, 1))
-      frame.put(0, 0, notice_text(notice, hunt, frame.columns), ink(palette.text))
+      frame.put(0, 0, notice_text(notice, hunt, frame.columns) else "", ink(palette.text))
       expect frame.text().contains(disguise.name(found))
     }
   }

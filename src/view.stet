@@ -3,6 +3,7 @@ import extra/term_ui as ui
 import extra/tui { Frame, Key, Mods }
 import ./app { Action, App }
 import ./cards
+import ./logbook
 import ./palette { ink }
 import ./progress
 import ./roll
@@ -45,7 +46,8 @@ fn action_with(key: Key, mods: Mods) -> Action? {
   }
 }
 
-const key_line = "←↑↓→ move  [] scroll  -+ zoom  space mark  t tip  ? help  q quit"
+const key_line = "←↑↓→ move  [] scroll  -+ zoom  space mark  t tip  f log  ? help  q quit"
+const logbook_key_line = "↑↓ choose  enter show it  esc or f go back  q quit"
 const lighting_beat = 70ms
 
 const help_lines = [
@@ -60,6 +62,7 @@ const help_lines = [
   "- +               zoom out or in",
   "Space or Enter    mark the first note, then the last; Esc cancels",
   "t                 show the nearest one, for half its points",
+  "f                 the logbook: your finds, and what's left to find",
 ]
 
 // This runs again after every key or timer.
@@ -96,7 +99,16 @@ pub fn show(edit app: App, has_color: Bool) {
 fn press(edit app: App, key: Key, mods: Mods) {
   claim app.hunt.keeps(old app.hunt)
 
-  if app.notice != :help and action_with(key, mods) is some(action) {
+  // Any key but a second q takes the question back.
+  if app.notice == :confirm_quit and action_with(key, mods) != :quit { app.dismiss_notice() }
+
+  if app.notice == :help {
+    app.dismiss_notice()
+  } else if app.logbook_row is not none {
+    if mods is :plain { press_in_logbook(edit app, key) }
+  } else if key is :char('f') and mods is :plain {
+    app.open_logbook()
+  } else if action_with(key, mods) is some(action) {
     app.act(action)
   } else {
     app.dismiss_notice()
@@ -105,14 +117,38 @@ fn press(edit app: App, key: Key, mods: Mods) {
   if app.has_quit { ui.quit() }
 }
 
+fn press_in_logbook(edit app: App, key: Key) {
+  // Nothing here costs her points, or her mark.
+  claim app.hunt.finds == old app.hunt.finds and app.hunt.tipped == old app.hunt.tipped
+  claim app.mark == old app.mark
+
+  match key {
+    :up | :char('k') => app.choose_find(:back)
+    :down | :char('j') => app.choose_find(:forward)
+    :enter => app.revisit_chosen_find()
+    :escape | :char('f') => app.close_logbook()
+    :char('q') => app.act(:quit)
+    else => {}
+  }
+}
+
 fn draw(edit frame: Frame, app: App, has_color: Bool) {
   for row in 0..frame.rows {
     frame.put(0, row, " ".repeat(frame.columns), ink(palette.text))
   }
 
-  if app.notice == :help { draw_help(edit frame) } else { draw_hunt(edit frame, app, has_color) }
+  if app.notice == :help {
+    draw_help(edit frame)
+  } else if app.logbook_row is some(chosen) {
+    progress.draw_title(edit frame, 0, app)
+    logbook.draw(edit frame, 2, frame.rows - 2 - rows_below_roll, app, chosen)
+  } else {
+    draw_hunt(edit frame, app, has_color)
+  }
+
   status.draw(edit frame, frame.rows - 2, app)
-  frame.put(0, frame.rows - 1, key_line, ink(palette.quiet))
+  keys = if app.logbook_row is none { key_line } else { logbook_key_line }
+  frame.put(0, frame.rows - 1, keys, ink(palette.quiet))
 }
 
 fn draw_hunt(edit frame: Frame, app: App, has_color: Bool) {
@@ -130,6 +166,6 @@ fn draw_hunt(edit frame: Frame, app: App, has_color: Bool) {
 }
 
 fn draw_help(edit frame: Frame) {
-  frame.put(2, 1, "Find the Hidden Tune", palette.bright(palette.gold))
-  for index, line in help_lines { frame.put(2, 3 + index, line, ink(palette.text)) }
+  frame.put(2, 0, "Find the Hidden Tune", palette.bright(palette.gold))
+  for index, line in help_lines { frame.put(2, 2 + index, line, ink(palette.text)) }
 }

@@ -3,13 +3,14 @@
 import colors { ColorSupport }
 import ./composer
 import ./disguise
-import ./helpers { walk_to }
+import ./helpers { two_finds, walk_to }
 import ./piece { Note }
 import ./roll
 import ./screen_reader
 import ./sighting { Sighting }
 
 const right = "\x1b[C"
+const up = "\x1b[A"
 const down = "\x1b[B"
 const home = "\x1b[H"
 
@@ -140,6 +141,8 @@ test "on the smallest screen, the help says how intervals are counted, and has a
     "Space or Enter",
     "Esc",
     "\n  t ",
+    "\n  f ",
+    "f log",
     key_line,
     "Press any key to go back.",
   ] {
@@ -563,4 +566,90 @@ test "End shows the end of the last bar from a bass that stops a bar early" {
   _ = game.press("+jjllllllllG")
   expect game.app.camera.end() == piece.total_ticks
   expect game.app.cursor.note == game.app.hunt.piece.line(:bass).last()
+}
+
+// Returns the logbook's rows, with one space between their words.
+fn logbook_rows(screen: Str) -> List<Text> {
+  lines = screen.lines().map(line => line.words().list().join(" "))
+  lines.filter(line => line.trim_prefix("> ").starts_with("bar "))
+}
+
+test "the logbook lists her finds, and Enter shows one whole with her mark and score kept" {
+  var game = Game.new((80, 24), 105)
+  expect logbook_rows(game.press("{two_finds} f").text())
+    == ["bar 1 plain 10", "> bar 7 quickened ×2 7 tip"]
+
+  screen = game.press("{up}\r").text()
+  expect screen.contains("alto C5, bar 2   Now mark the other end") and screen.contains("17 points")
+  opening = copy game.app.hunt.finds[0]
+  expect game.shows_whole(opening) and game.app.cursor.note == opening.notes[4]
+  expect game.app.mark == game.app.hunt.finds[1].last()
+
+  // She was in the soprano, but the alto is her own voice now.
+  expect game.press("]]]").text().lines()[22].starts_with("alto ")
+}
+
+test "Esc or f leaves the logbook with nothing changed" {
+  var game = Game.new((72, 16), 105)
+  screen = game.press(two_finds + each("", " l", "t")).text()
+  before = copy game.app
+  expect game.press("fk").text() != screen
+  expect game.press(each("\x1b", "f")).text() == screen and game.app == before
+}
+
+test "the hunt's other keys do nothing in the logbook" {
+  var game = Game.new((80, 24), 105)
+  _ = game.press("{two_finds} f")
+  before = copy game.app
+  for key in "hl[]HLgG+- t?x\x7f\x08".char_list().map(char => "{char}") + [right, home] {
+    _ = game.press(key)
+    expect game.app == before
+  }
+}
+
+test "an empty logbook says so and has nothing to choose, and q quits from it" {
+  var game = Game.new()
+  screen = game.press("f").text()
+  expect screen.contains("No finds yet.") and game.press("jk\r").text() == screen
+  _ = game.press("q")
+  expect game.session.has_quit()
+}
+
+test "q asks first in the logbook too, and any other key takes the question back" {
+  var game = Game.new()
+  expect game.press(" lllllll qfqkqxq").text().contains("Press q again")
+  expect not game.session.has_quit()
+  _ = game.press("q")
+  expect game.session.has_quit()
+}
+
+test "on the smallest screen, a full logbook begins at her latest find and reaches every row" {
+  var game = Game.new((72, 16), 105)
+  _ = game.press("+")
+  all = copy game.app.sightings
+  for found in all[10..] + all[..10] { game.mark_ends(found) }
+  rows = all.map(found => "> bar {found.bar()} {disguise.name(found)} {disguise.points(found)}")
+  expect rows[0].starts_with("> bar 1 ") and rows[23].starts_with("> bar 253 ")
+
+  expect logbook_rows(game.press("f").text()).has(rows[9])
+  (back, forward) = each((up, down), ("k", "j"))
+  for step in 1..=12 {
+    expect logbook_rows(game.press(back).text()).has(rows[max(9 - step, 0)])
+  }
+
+  for step in 1..=26 {
+    expect logbook_rows(game.press(forward).text()).has(rows[min(step, 23)])
+  }
+}
+
+// Piece 8119 has a sighting that leaves the rows of its fifth note's voice.
+test "on the smallest screen, the logbook shows each find whole" {
+  var game = Game.new((72, 16), 8119)
+  _ = game.press("+")
+  all = copy game.app.sightings
+  for found in all { game.mark_ends(found) }
+  for back, found in all.reversed() {
+    _ = game.press("f{"k".repeat(back)}\r")
+    expect game.shows_whole(found)
+  }
 }

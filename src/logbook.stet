@@ -1,0 +1,43 @@
+// The page that lists her finds.
+import extra/tui { Frame }
+import ./app { App }
+import ./disguise
+import ./hunt { Hunt }
+import ./palette { bright, ink }
+import ./sighting { Sighting }
+
+// No disguise has a longer name.
+const name_columns = 50
+
+fn in_columns(bar: Str, name: Str, points: Str) -> Text {
+  "{bar.pad_end(7)}  {name.pad_end(name_columns)}{points.pad_start(6)}"
+}
+
+fn entry(hunt: Hunt, find: Sighting) -> Text {
+  line = in_columns("bar {find.bar()}", disguise.name(find), "{hunt.points(find)}")
+  if hunt.tipped.has(find) { "{line}  tip" } else { line }
+}
+
+// If the rows can't hold every find, they're centered on the chosen one.
+fn first_shown(chosen: Size, count: Size, rows: Size) -> Size {
+  claim if chosen < count and rows > 0 { result <= chosen < result + rows }
+
+  (chosen - rows / 2).clamp(0, max(count - rows, 0))
+}
+
+pub fn draw(edit frame: Frame, top: Int, rows: Size, app: App, chosen: Size) {
+  frame.put(2, top, in_columns("LOGBOOK", "", "points"), ink(palette.quiet))
+  draw_finds(edit frame, top + 1, rows - 1, app.hunt, chosen)
+}
+
+fn draw_finds(edit frame: Frame, top: Int, rows: Size, hunt: Hunt, chosen: Size) {
+  finds = hunt.finds_by_start()
+  first = first_shown(chosen, finds.size, rows)
+  for row, find in finds[first..].first_items(rows) {
+    if first + row == chosen {
+      frame.put(0, top + row, "> {entry(hunt, find)}", bright(palette.gold))
+    } else {
+      frame.put(2, top + row, entry(hunt, find), ink(palette.text))
+    }
+  }
+}
