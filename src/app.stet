@@ -163,6 +163,13 @@ pub fn App.is_complete(self) -> Bool {
   @sightings.all(found => @hunt.has_found(found.notes))
 }
 
+pub fn App.still_hidden(self) -> List<Sighting> {
+  claim every found: Sighting { result.has(found) == @hunt.hides(found) }
+  claim result.all_distinct(found => found.notes)
+
+  @sightings.filter(found => not @hunt.has_found(found.notes))
+}
+
 // The count of her finds never passes the total, and reaches it just as the hunt ends.
 pub proof fn finds_add_up_to_the_total(app: App) {
   claim app.hunt.finds.size <= app.sightings.size
@@ -283,7 +290,7 @@ fn App.give_tip(edit self) {
   claim if @notice is some(:tip(_)) { @mark is none } else { @mark == old @mark }
   claim if @notice is some(:tip(shown)) { @camera == roll.best_view(shown, old @camera.columns) }
 
-  hidden = @sightings.filter(found => not @hunt.has_found(found.notes))
+  hidden = @still_hidden()
   nearest = hidden.min_by(found => distance(@cursor, found)) else {
     @notice = :nothing_left
     return

@@ -83,6 +83,37 @@ pub proof fn speed_is_named_truly(found: Sighting, tune: Tune, at: Position) {
   sighting.takes_its_share(found, tune, at)
 }
 
+// What the logbook counts sightings by. One sighting may be of several kinds.
+pub table Kind | label: Str {
+  plain        | "plain"
+  upside_down  | "upside down"
+  backward     | "backward"
+  stretched    | "stretched"
+  quickened    | "quickened"
+  shared       | "shared"
+}
+
+pub fn is_of_kind(found: Sighting, kind: Kind) -> Bool {
+  claim result == match kind {
+    :plain => found.form is :upright and found.span() == 2 * ticks_per_bar and not is_shared(found)
+    :upside_down => found.form is :upside_down | :upside_down_backward
+    :backward => found.form is :backward | :upside_down_backward
+    :stretched => found.span() > 2 * ticks_per_bar
+    :quickened => found.span() < 2 * ticks_per_bar
+    :shared => is_shared(found)
+  }
+
+  made = changes(found)
+  match kind {
+    :plain => made.is_empty()
+    :upside_down => made.has(:upside_down)
+    :backward => made.has(:backward)
+    :stretched => made.any(change => change is :stretched(_))
+    :quickened => made.any(change => change is :quickened(_))
+    :shared => made.has(:shared)
+  }
+}
+
 fn words(change: Change) -> Text {
   match change {
     :upside_down => "upside down"

@@ -1,13 +1,22 @@
-// The page that lists her finds.
+// The page that counts what's still hidden, and lists her finds.
 import extra/tui { Frame }
 import ./app { App }
-import ./disguise
+import ./disguise { Kind }
 import ./hunt { Hunt }
 import ./palette { bright, ink }
 import ./sighting { Sighting }
 
 // No disguise has a longer name.
 const name_columns = 50
+
+// It takes two lines on the narrowest screen.
+fn tally(hidden: [Sighting]) -> List<Text> {
+  counts = Kind.all.map(kind => {
+    "{hidden.count(found => disguise.is_of_kind(found, kind))} {kind.label}"
+  })
+
+  ["Still hidden: {hidden.size} in all, {counts[..3].join(", ")},", counts[3..].join(", ")]
+}
 
 fn in_columns(bar: Str, name: Str, points: Str) -> Text {
   "{bar.pad_end(7)}  {name.pad_end(name_columns)}{points.pad_start(6)}"
@@ -26,8 +35,12 @@ fn first_shown(chosen: Size, count: Size, rows: Size) -> Size {
 }
 
 pub fn draw(edit frame: Frame, top: Int, rows: Size, app: App, chosen: Size) {
-  frame.put(2, top, in_columns("LOGBOOK", "", "points"), ink(palette.quiet))
-  draw_finds(edit frame, top + 1, rows - 1, app.hunt, chosen)
+  lines = tally(app.still_hidden())
+  for row, line in lines { frame.put(2, top + row, line, ink(palette.text)) }
+
+  heading = lines.size + 1
+  frame.put(2, top + heading, in_columns("FOUND", "", "points"), ink(palette.quiet))
+  draw_finds(edit frame, top + heading + 1, rows - heading - 1, app.hunt, chosen)
 }
 
 fn draw_finds(edit frame: Frame, top: Int, rows: Size, hunt: Hunt, chosen: Size) {

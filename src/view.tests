@@ -653,3 +653,18 @@ test "on the smallest screen, the logbook shows each find whole" {
     expect game.shows_whole(found)
   }
 }
+
+test "the logbook counts what's still hidden, under each kind that's true of it" {
+  var game = Game.new(each((80, 24), (72, 16)), 105)
+  expect game.press("f").text().contains("24 in all, 1 plain,")
+  screen = game.press("f{two_finds} f").text()
+  expect screen.lines()[2..4].map(line => line.trim()) == [
+    "Still hidden: 22 in all, 0 plain, 12 upside down, 12 backward,",
+    "10 stretched, 6 quickened, 8 shared",
+  ]
+
+  expect screen.contains(logbook_key_line) and screen.contains("17 points")
+
+  // A sighting that a tip has shown is hidden until she claims it.
+  expect game.press("ftf").text().contains("22 in all")
+}
