@@ -6,6 +6,7 @@ import ./hunt { Hunt, Verdict, earned, has_ends }
 import ./piece { Note, Voice, total_ticks }
 import ./roll
 import ./sighting { Sighting, is_sighting, lists_all }
+import ./snapshot { Place, Snapshot }
 import ./tune { note_count }
 
 // A tip puts the cursor on this note of a sighting.
@@ -31,6 +32,7 @@ pub type Action =
 // What the game has to say, until the player's next action.
 pub type Notice =
   | welcome
+  | welcome_back
   | verdict(Verdict)
   | tip(Sighting)
   | revisit(Sighting)  // a find that she chose in the logbook
@@ -155,6 +157,23 @@ pub fn App.new(piece_number: u32) -> App {
     own_voice: opening.voice,
     camera: Camera { zoom: :sixteenth, left: 0, columns: camera.min_columns },
   }
+}
+
+pub fn App.snapshot(self) -> Snapshot {
+  place = Place { cursor: @cursor, own_voice: @own_voice, camera: @camera, mark: @mark }
+  Snapshot { piece_number: @piece_number, finds: @hunt.finds, tipped: @hunt.tipped, place }
+}
+
+// Returns none if play couldn't have produced the snapshot.
+pub fn App.resume(saved: Snapshot) -> App? {
+  claim if result is some(app) { app.snapshot() == saved }
+
+  fresh = App.new(saved.piece_number)
+  if not saved.could_be_played(fresh.hunt.piece, fresh.sightings) { return none }
+
+  hunt = Hunt.resume(fresh.hunt.piece, fresh.hunt.tune, saved.finds, saved.tipped)
+  Place { cursor, own_voice, camera, mark } = saved.place
+  App { ..fresh, hunt, cursor, own_voice, camera, mark, notice: :welcome_back }
 }
 
 pub fn App.is_complete(self) -> Bool {

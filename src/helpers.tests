@@ -43,3 +43,17 @@ pub fn walk_to(edit app: App, target: Note) {
   while app.cursor.note.start > target.start { app.act(:previous_note) }
   expect app.cursor.note == target
 }
+
+// Returns a game in which she has claimed these sightings, which are numbered in order of time.
+pub fn after_finds(piece_number: u32, indexes: [Int]) -> App {
+  var app = App.new(piece_number)
+  for index in indexes { claim_sighting(edit app, index) }
+  app
+}
+
+pub fn claim_sighting(edit app: App, index: Int) {
+  for end in [app.sightings[index].first(), app.sightings[index].last()] {
+    walk_to(edit app, end)
+    app.act(:mark)
+  }
+}

@@ -35,6 +35,18 @@ pub spec fn Hunt.keeps(self, before: Hunt) -> Bool {
 
 pub fn Hunt.new(take piece: Piece, tune: Tune) -> Hunt { Hunt { piece, tune } }
 
+pub fn Hunt.resume(
+  take piece: Piece,
+  tune: Tune,
+  take finds: List<Sighting>,
+  take tipped: List<Sighting>,
+) -> Hunt {
+  proved require every find in finds { is_sighting(find.notes, piece, tune, find.form) }
+  proved require finds.all_distinct(find => find.notes)
+
+  Hunt { piece, tune, finds, tipped }
+}
+
 // A sighting that she was tipped off about is worth half as much.
 pub spec fn earned(find: Sighting, tipped: [Sighting]) -> Int {
   if tipped.has(find) { worth(find) / 2 } else { worth(find) }

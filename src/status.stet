@@ -2,20 +2,21 @@
 import extra/tui { Frame }
 import ./app { App, Notice }
 import ./disguise
-import ./hunt { Hunt }
 import ./palette { bright, ink }
 import ./piece { pitch_name, ticks_per_bar }
+import ./progress
 
 pub const quit_question = "This hunt won't be saved. Press q again to quit."
 
 // Returns none if the usual line says enough.
-fn notice_text(notice: Notice, hunt: Hunt, columns: Int) -> Text? {
+fn notice_text(notice: Notice, app: App, columns: Int) -> Text? {
   match notice {
     :welcome => "The piece opens with the tune. Press Space on its first and last notes."
+    :welcome_back => "Welcome back: {progress.summary(app)}."
     :help => "Press any key to go back."
     :confirm_quit => quit_question
     :verdict(:found(find)) => {
-      points = "+{hunt.points(find)} "
+      points = "+{app.hunt.points(find)} "
       points + disguise.name_within(find, columns - points.size)
     }
     :verdict(:already_found(find)) => "Found before: {disguise.name(find)}"
@@ -35,7 +36,7 @@ pub fn draw(edit frame: Frame, row: Int, app: App) {
     return frame.put(0, row, position, ink(palette.text))
   }
 
-  if app.notice is some(notice) and notice_text(notice, app.hunt, frame.columns) is some(text) {
+  if app.notice is some(notice) and notice_text(notice, app, frame.columns) is some(text) {
     style = if notice is :verdict(:found(_)) { bright(palette.gold) } else { ink(palette.text) }
     return frame.put(0, row, text, style)
   }

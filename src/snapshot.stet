@@ -1,0 +1,36 @@
+// What's kept of a hunt between sittings. The piece isn't, since its number gives its notes.
+import ./camera { Camera }
+import ./cursor { Cursor }
+import ./piece { Note, Piece, Voice, total_ticks }
+import ./sighting { Sighting }
+
+pub data Place { cursor: Cursor, own_voice: Voice, camera: Camera, mark: Note? }
+
+pub data Snapshot {
+  piece_number: u32,
+  finds: List<Sighting>,  // in the order that she found them
+  tipped: List<Sighting>,
+  place: Place,
+}
+
+// A file may hold any numbers, so this multiplies none of them.
+fn Place.is_in(self, piece: Piece) -> Bool {
+  columns_left = total_ticks / @camera.zoom.ticks_per_column - @camera.left
+  piece.has(@cursor.note)
+    and piece.has(@mark else @cursor.note)
+    and (@camera.left == 0 or @camera.columns <= columns_left)
+    and 0 <= @camera.column_of(@cursor.tick) < @camera.columns
+}
+
+// Returns whether each is one of the sightings, and none is there twice.
+fn is_selection(chosen: [Sighting], sightings: [Sighting]) -> Bool {
+  every at, found in chosen { sightings.has(found) and not chosen[..at].has(found) }
+}
+
+// `sightings` are all that the piece has.
+pub fn Snapshot.could_be_played(self, piece: Piece, sightings: [Sighting]) -> Bool {
+  not (@finds.is_empty() and @tipped.is_empty())
+    and is_selection(@finds, sightings)
+    and is_selection(@tipped, sightings)
+    and @place.is_in(piece)
+}
