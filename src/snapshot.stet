@@ -34,3 +34,10 @@ pub fn Snapshot.could_be_played(self, piece: Piece, sightings: [Sighting]) -> Bo
     and is_selection(@tipped, sightings)
     and @place.is_in(piece)
 }
+
+// Returns whether playing on from the earlier hunt could have led to this one.
+pub fn Snapshot.continues(self, earlier: Snapshot) -> Bool {
+  earlier.finds == @finds.first_items(earlier.finds.size)
+    and earlier.tipped.all(shown => @tipped.has(shown))
+    and earlier.finds.all(find => @tipped.has(find) == earlier.tipped.has(find))
+}

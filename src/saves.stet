@@ -1,0 +1,91 @@
+// The folder of saved hunts, which has a file of JSON for each piece.
+import io
+import json { Json }
+import system
+import ./app { App }
+import ./snapshot { Snapshot }
+
+// A finished hunt takes some 25 KB, so a file of this size is damaged, and isn't worth reading.
+const max_file_bytes = 1 << 24
+
+// The time is in microseconds, and is only used to put the hunts in order.
+data SavedHunt { saved_at: Int, hunt: Snapshot }
+
+SavedHunt is Json { is_saved = true }
+
+pub data Damaged { path: Text, reason: Text }
+
+pub Damaged is Shown {
+  fn text(self) -> LogLine {
+    "the saved hunt {@path} is damaged: {system.unquoted_line(@reason)}"
+  }
+}
+
+// Saving would erase some of a hunt that this game didn't grow from.
+pub data OtherHunt { path: Text }
+
+pub OtherHunt is Shown {
+  fn text(self) -> LogLine { "{@path} holds another hunt of this piece" }
+}
+
+fn file_name(piece_number: u32) -> Text { "piece-{piece_number}.hunt" }
+
+fn path_of(folder: Path, piece_number: u32) -> Path { "{folder}/{file_name(piece_number)}" }
+
+// Returns the pieces that have a file, damaged or not.
+pub fn piece_numbers(folder: Path) -> List<u32> {
+  names = io.list_names(folder) catch io.Error { reason: :missing, .. } { return [] }
+  names.filter_map(name => {
+    number = try u32.of(try name.trim_prefix("piece-").trim_suffix(".hunt").to_int())
+    if name == file_name(number) { number } else { none }
+  })
+}
+
+fn read(path: Path) -> SavedHunt {
+  contents = io.read(path, max_file_bytes) catch e {
+    fail Damaged { path: path.display(), reason: "it can't be read ({e.reason})" }
+  }
+
+  json.decode_saved<SavedHunt>(contents) catch _ {
+    fail Damaged { path: path.display(), reason: "it's cut short or garbled" }
+  }
+}
+
+// Returns none if the piece has nothing saved. An io.Error means that the folder is unusable.
+pub fn load(folder: Path, piece_number: u32) -> App? {
+  claim never uses files except [files.read]
+
+  path = path_of(folder, piece_number)
+  if io.stat_no_follow(path) is none { return none }
+
+  saved = read(path).hunt
+  if saved.piece_number == piece_number and App.resume(saved) is some(app) { return app }
+  fail Damaged { path: path.display(), reason: "it holds what play couldn't produce" }
+}
+
+// Returns when each piece was saved, or 0 if its file doesn't say.
+fn save_times(folder: Path) -> List<(u32, Int)> {
+  piece_numbers(folder)
+    .map(number => (number, (read(path_of(folder, number)).saved_at) catch _ { 0 }))
+}
+
+// This is later than every save so far, even if the clock has been set back.
+fn next_save_time(folder: Path) -> Int {
+  latest = save_times(folder).filter_map(((_, time)) => time.checked_add(1)).max() else 0
+  max(Clock.now().micros(), latest)
+}
+
+// After a crash, the file has the old hunt or the new one.
+pub fn store(folder: Path, hunt: Snapshot) {
+  // It never replaces a damaged file, or one that has a find or a tip which this hunt lacks.
+  claim before io.save(_, _, _) {
+    last load returned saved and if saved is some(app) { hunt.continues(app.snapshot()) }
+  }
+
+  path = path_of(folder, hunt.piece_number)
+  if load(folder, hunt.piece_number) is some(app) and not hunt.continues(app.snapshot()) {
+    fail OtherHunt { path: path.display() }
+  }
+
+  io.save(path, json.encode(SavedHunt { saved_at: next_save_time(folder), hunt }))
+}

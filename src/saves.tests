@@ -1,0 +1,79 @@
+import file_details
+import system { FakeDisk }
+import ./helpers { after_finds, claim_sighting }
+
+with Fs, Disk, FileInfo, FileControl = FakeDisk.new()
+
+const file = "piece-105.hunt"
+
+test "a hunt is loaded as it was stored, and can be stored again as it grows" {
+  expect load(".", 105) is none
+  var app = after_finds(105, [1])
+  for _ in 0..2 {
+    store(".", app.snapshot())
+    expect load(".", 105)?.snapshot() == app.snapshot()
+    app.act(:tip)
+    claim_sighting(edit app, 0)
+    app.act(:mark)
+  }
+}
+
+test "a file that's cut short anywhere is damaged, and isn't replaced" {
+  hunt = after_finds(105, [0]).snapshot()
+  store(".", hunt)
+  whole = copy Fs.files[file]
+  for size in 0..whole.size {
+    Fs.files[file] = whole[..size]
+    expect load(".", 105) fails Damaged { .. }
+    expect store(".", hunt) fails Damaged { .. }
+    expect Fs.files[file] == whole[..size]
+  }
+}
+
+test "whichever number in a file is changed, it scores the same or is damaged" {
+  set_time_limit(120s)
+  app = after_finds(105, [0])
+  store(".", app.snapshot())
+  parts = Fs.files[file].utf8_lossy().split(':').map(part => copy part)
+  number = each("-1", "3", "72057594037927936", "9223372036854775807")
+  for at, part in parts {
+    rest = part[part.bytes.skip(0, ascii_set("0123456789"))..]
+    if rest == part { continue }
+    Fs.files[file] = (parts[..at] + ["{number}{rest}"] + parts[at + 1..]).join(":").into_bytes()
+    loaded = load(".", 105) catch Damaged(_) { continue }
+    expect loaded?.hunt == app.hunt
+    store(".", app.snapshot())
+  }
+}
+
+test "another piece's hunt, a folder or a broken link in a hunt's place is damaged" {
+  store(".", after_finds(105, [0]).snapshot())
+  Fs.files["piece-1.hunt"] = Fs.files[file]
+  io.make_folders("piece-2.hunt")
+  file_details.make_symlink("nowhere", "piece-3.hunt")
+  expect load(".", u32(each(1..4))) fails Damaged { .. }
+}
+
+test "a save never erases a saved find or tip, or halves a saved find" {
+  var saved = after_finds(105, [0]), halved = App.new(105)
+  saved.act(:tip)
+  halved.act(:tip)
+  claim_sighting(edit halved, 0)
+  (first, second) = each(
+    (after_finds(105, [0]), after_finds(105, [1, 2])),
+    (saved, after_finds(105, [0, 1])),
+    (after_finds(105, [0]), halved),
+  )
+
+  store(".", first.snapshot())
+  expect store(".", second.snapshot()) fails OtherHunt { .. }
+  expect load(".", 105)?.hunt == first.hunt
+}
+
+test "other things in the folder aren't taken for hunts" {
+  for name in [file, "piece-007.hunt", "piece-+7.hunt", "7", "piece-7", "piece-4294967296.hunt"] {
+    Fs.files[name] = []
+  }
+
+  expect piece_numbers(".") == [105] and piece_numbers("missing") == []
+}
