@@ -1,21 +1,24 @@
-// hidden-tune [--piece NUMBER]
+// hidden-tune [--piece NUMBER] [--saves FOLDER]
 //
 // A hunt for one short tune, which hides in disguise throughout a long piece.
 import cli
 import io
 import screen_io { ScreenIo }
+import settings
 import terminal
 import extra/term_ui as ui
 import ./app { App }
 import ./progress
+import ./sitting
 import ./view
 
 // Find a tune of eight notes that hides in disguise throughout a long piece.
 data Options {
-  piece: u32?,  // hunt in this piece, and not in a random one
+  piece: u32?,       // hunt in this piece, and not in a random one
+  saves: cli.File?,  // keep hunts in this folder, and not in .hidden-tune in your home folder
 }
 
-Options is cli.Cli { piece as "-p --piece NUMBER" }
+Options is cli.Cli { piece as "-p --piece NUMBER", saves as "--saves FOLDER" }
 
 // How long the program has to finish after a signal such as SIGTERM.
 const time_to_stop = 5s
@@ -38,16 +41,33 @@ fn run_on_screen(edit app: App) -> ui.Ending {
   ending
 }
 
-fn main() -> u8 {
+fn saves_folder(options: Options) -> Path? {
+  options.saves?.path() else (settings.path("HOME/.hidden-tune") catch _ { none })
+}
+
+// Returns why it failed, if it did.
+fn try_save(folder: Path?, app: App) -> LogLine? {
+  sitting.save(folder, app.snapshot()) catch e { return "hidden-tune: couldn't save the hunt: {e}" }
+  none
+}
+
+pub fn main() -> u8 {
   options = cli.read<Options>("hidden-tune") catch e { return cli.report(e) }
-  var app = App.new(options.piece else random_piece_number())
+  folder = saves_folder(options)
+  var app = sitting.begin(folder, options.piece else random_piece_number()) catch e {
+    return io.report(1, "hidden-tune: {e}")
+  }
+
   ending = run_on_screen(edit app) catch e {
     return io.report(1, "hidden-tune: can't use the terminal: {e}")
   }
 
+  // This comes before the score, since a terminal that has closed can't be printed to.
+  failure = try_save(folder, app)
   Console.print("Piece {app.piece_number}: {progress.summary(app)}.")
+  if failure is some(reason) { Log.line(reason) }
   match ending {
-    :quit => 0
+    :quit => if failure is none { 0 } else { 1 }
     :interrupted => 130  // as a shell reports Ctrl-C
   }
 }

@@ -1,9 +1,10 @@
 // These tests run the real main on a fake terminal. Time is simulated, so waiting takes no time.
 import sockets { FakeSignals }
-import system { FakeEnv, FakeLog, FakeStdin, FakeStdout }
+import system { FakeDisk, FakeEnv, FakeLog, FakeStdin, FakeStdout }
 import unix { FakeTerminal }
 
 with Env = FakeEnv.new(),
+  Fs, Disk, FileInfo, FileControl = FakeDisk.new(),
   Log = FakeLog.new(),
   Signals = FakeSignals.new(),
   Stdin = FakeStdin { input: [], stays_open: true },
@@ -38,7 +39,7 @@ test "it says so if there's no terminal" {
 
 test "--piece chooses the piece, and the score is printed at the end" {
   run_as_written()
-  Env.arguments = ["--piece", "7"]
+  Env.arguments = ["--piece", "7", "--saves", "saves"]
   Stdin.after(1s, " lllllll ")
   Stdin.after(3s, "qq")
   expect main() == 0 and Stdout.out.ends_with("Piece 7: 1 of 24 found, 10 points.\n")

@@ -13,6 +13,9 @@ pub data Snapshot {
   place: Place,
 }
 
+// Until then, it isn't saved.
+pub fn Snapshot.has_begun(self) -> Bool { not (@finds.is_empty() and @tipped.is_empty()) }
+
 // A file may hold any numbers, so this multiplies none of them.
 fn Place.is_in(self, piece: Piece) -> Bool {
   columns_left = total_ticks / @camera.zoom.ticks_per_column - @camera.left
@@ -29,7 +32,7 @@ fn is_selection(chosen: [Sighting], sightings: [Sighting]) -> Bool {
 
 // `sightings` are all that the piece has.
 pub fn Snapshot.could_be_played(self, piece: Piece, sightings: [Sighting]) -> Bool {
-  not (@finds.is_empty() and @tipped.is_empty())
+  @has_begun()
     and is_selection(@finds, sightings)
     and is_selection(@tipped, sightings)
     and @place.is_in(piece)

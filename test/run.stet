@@ -2,6 +2,7 @@
 import exec
 import net
 import settings
+import system
 import tasks
 import extra/tui
 
@@ -15,13 +16,14 @@ fn wait_for(terminal: net.Conn, edit screen: tui.Pane, text: Str) {
 
 // Claims the opening tune twice, looks over the whole piece, and quits. The piece is a random one,
 // and a failure prints the screen, which has its number.
-fn play(columns: tui.Dimension, rows: tui.Dimension) {
+fn play(columns: tui.Dimension, rows: tui.Dimension, home: system.Setting) {
   program = settings.program("PROGRAM") else panic("PROGRAM isn't set")
   options = exec.Start {
     input: :terminal,
     output: :terminal,
     rows,
     columns,
+    settings: [exec.EnvVar { name: "HOME", value: home }],
     input_permit: exec.any_input(),
   }
 
@@ -46,6 +48,6 @@ fn play(columns: tui.Dimension, rows: tui.Dimension) {
 }
 
 fn main() {
-  play(80, 24)
-  play(400, 100)
+  play(80, 24, "ann")
+  play(400, 100, "bea")
 }

@@ -1,0 +1,91 @@
+// These tests run the real main, several times over, on a simulated machine.
+import extra/tui
+import server/scenarios {
+  CommandResult, HostProcess, becomes_true, main_host, read_file, run_command, start_command,
+  write_file,
+}
+import ./helpers { opening_find, two_finds }
+import ./main
+
+const saved_105 = "/home/ann/.hidden-tune/piece-105.hunt"
+
+fn on_a_machine(scene: fn()) {
+  scenarios.run(main.main, autostart: false, settings: ["HOME=/home/ann"], scene)
+}
+
+fn frame(game: HostProcess) -> tui.Frame {
+  var pane = tui.Pane.new(80, 24, 0)
+  _ = pane.push(game.terminal_output().bytes)
+  pane.frame(0)
+}
+
+// Types the keys, and waits for the screen to show the text.
+fn press(game: HostProcess, keys: Str, expected: Str) {
+  game.type_text(keys)
+  _ = becomes_true(1s, () => frame(game).text().contains(expected))
+  expect frame(game).text().contains(expected)
+}
+
+fn quit(game: HostProcess) {
+  game.type_text("q")
+  expect game.wait_for_exit(1s) == 0
+}
+
+fn play(arguments: Str, keys: Str, expected: Str) -> HostProcess {
+  game = start_command(arguments, has_terminal: true)
+  press(game, keys, expected)
+  game
+}
+
+test "a hunt comes back with the same view and its finds lit, and they don't score again"
+    with scenarios {
+  on_a_machine(() => {
+    first = play("--piece 105", two_finds, "+7 quickened ×2")
+    scenarios.wait(1s)
+    left = frame(first).runs()
+    first.type_text("q")
+    quit(first)
+    expect first.stdout().contains("Piece 105: 2 of 24 found, 17 points.")
+
+    second = play("--piece 105", "", "Welcome back: 2 of 24 found, 17 points.")
+    expect frame(second).runs()[..22] == left[..22]
+    press(second, " hhhhhhh ", "Found before: quickened ×2")
+    press(second, "", "2 of 24 found, 17 points")
+  })
+}
+
+test "Ctrl-C and SIGTERM save her place and her mark, which suit a smaller screen too"
+    with scenarios {
+  by_signal = each(false, true)
+  on_a_machine(() => {
+    first = play("--piece 105", "{opening_find}thhhh ll", "Now mark the other end")
+    if by_signal { first.signal(:term) } else { first.type_text("\x03") }
+    expect first.wait_for_exit(1s) == if by_signal { 143 } else { 130 }
+
+    second = start_command("--piece 105", has_terminal: true)
+    second.resize(72, 16)
+    press(second, "lllll ", "+7 quickened ×2, in the soprano")
+  })
+}
+
+test "a hunt with no find and no tip isn't saved, and --saves keeps hunts apart" with scenarios {
+  on_a_machine(() => {
+    quit(play("--piece 105 --saves deep/down", "t", "The cursor is in one"))
+    game = play("--piece 105", "", "The piece opens")
+    press(game, "]] ", "Now mark")
+    quit(game)
+    expect read_file(saved_105) is none and read_file("deep/down/piece-105.hunt") is not none
+  })
+}
+
+test "a damaged hunt is named and left as it is" with scenarios {
+  on_a_machine(() => {
+    quit(play("--piece 105", "{two_finds}q", "17 points"))
+    whole = read_file(saved_105) else panic("it wasn't saved")
+    half = whole.first_bytes(whole.size / 2)
+    write_file(saved_105, half)
+    warning = "hidden-tune: the saved hunt {saved_105} is damaged: it's cut short or garbled\n"
+    expect run_command("--piece 105") == CommandResult { exit_code: 1, stderr: warning }
+    expect read_file(saved_105) == half
+  })
+}
