@@ -50,6 +50,7 @@ pub type App {
   pub readonly mark: Note? = none,  // one end of the passage that she's about to claim
   pub readonly notice: Notice? = :welcome,
   pub readonly logbook_row: Size? = none,  // the chosen one, while the logbook is open
+  pub readonly is_unsaved: Bool = false,   // She'd lose a find or a tip if the game ended now.
   pub readonly has_quit: Bool = false,
   pub readonly notes_to_light: Size = 0,  // The newest find lights up a note at a time.
 }
@@ -64,6 +65,9 @@ pub type App {
   // Only a mark or a tip changes the hunt at all.
   claim every method except [act, mark_note, give_tip] { @hunt == old @hunt }
   claim every method except [act, mark_note, give_tip] { @mark == old @mark }
+  claim every method except [act, mark_note, give_tip, note_saved] {
+    @is_unsaved == old @is_unsaved
+  }
 
 // The score and the finds are as they were, unless she's told of a new find, which adds its points.
 spec fn App.scores_only_a_new_find(self, before: Hunt) -> Bool {
@@ -201,8 +205,7 @@ pub proof fn finds_add_up_to_the_total(app: App) {
   if app.is_complete() { pigeonhole(app.sightings, found => found.notes, claimed) }
 }
 
-// A hunt isn't saved, so one stray key mustn't end it.
-fn App.has_finds_to_lose(self) -> Bool { not @hunt.finds.is_empty() and not @is_complete() }
+pub fn App.note_saved(edit self) { @is_unsaved = false }
 
 pub fn App.dismiss_notice(edit self) { @notice = none }
 
@@ -248,6 +251,12 @@ pub fn App.act(edit self, action: Action) {
   claim if action is :to_start { @shows_start() and @shows_cursor() }
   claim if action is :to_end { @shows_end() and @shows_cursor() }
 
+  // Each new find or tip is unsaved at first, and one stray key can't lose it.
+  claim @is_unsaved
+    == (old @is_unsaved or @hunt.finds != old @hunt.finds or @hunt.tipped != old @hunt.tipped)
+  claim @has_quit
+    == (old @has_quit or (action is :quit and (not @is_unsaved or old @notice == :confirm_quit)))
+
   answering = @notice.take()
   match action {
     :next_note => @step_to(@cursor.next(@hunt.piece, @camera))
@@ -264,7 +273,7 @@ pub fn App.act(edit self, action: Action) {
     :unmark => @mark = none
     :tip => @give_tip()
     :help => @notice = :help
-    :quit => if @has_finds_to_lose() and answering != :confirm_quit {
+    :quit => if @is_unsaved and answering != :confirm_quit {
       @notice = :confirm_quit
     } else {
       @has_quit = true
@@ -292,7 +301,7 @@ fn App.mark_note(edit self) {
 
   // allow(slow-guard): It looks through two lanes, once for each claim.
   verdict = @hunt.judge(other_end, @cursor.note)
-  if verdict is :found(_) { @notes_to_light = note_count }
+  if verdict is :found(_) { (@notes_to_light, @is_unsaved) = (note_count, true) }
   @notice = :verdict(verdict)
 }
 
@@ -320,6 +329,7 @@ fn App.give_tip(edit self) {
     if @hunt.hides(found) { hidden.has(found) }
   }
 
+  if not @hunt.tipped.has(nearest) { @is_unsaved = true }
   @hunt.tip_off(nearest)
   @show_sighting(nearest)
   @mark = none

@@ -10,6 +10,7 @@ import extra/term_ui as ui
 import ./app { App }
 import ./progress
 import ./sitting
+import ./snapshot { Snapshot }
 import ./view
 
 // Find a tune of eight notes that hides in disguise throughout a long piece.
@@ -26,13 +27,19 @@ const time_to_stop = 5s
 // It's short enough to remember, or to pass to a friend.
 fn random_piece_number() -> u32 { u32(1 + Random.below(99_999)) }
 
+// Returns why it failed, if it did.
+fn try_save(folder: Path?, hunt: Snapshot) -> LogLine? {
+  sitting.save(folder, hunt) catch e { return "hidden-tune: couldn't save the hunt: {e}" }
+  none
+}
+
 // Takes over the terminal, runs the view until it ends, and then puts the terminal back.
-fn run_on_screen(edit app: App) -> ui.Ending {
+fn run_on_screen(edit app: App, folder: Path?) -> ui.Ending {
   options = ui.Options { uses_mouse: false, uses_alt: false }
   has_color = terminal.palette(:output) is :ansi16 | :ansi256 | :true_color
   (ending, received) = terminal.full_screen(time_to_stop, screen => with ScreenIo = screen.io() {
     ui.run(edit app, options, (edit draft, edit provider) => with ui.View = edit provider {
-      view.show(edit draft, has_color)
+      view.show(edit draft, has_color, hunt => try_save(folder, hunt) is none)
     })
   })
 
@@ -45,12 +52,6 @@ fn saves_folder(options: Options) -> Path? {
   options.saves?.path() else (settings.path("HOME/.hidden-tune") catch _ { none })
 }
 
-// Returns why it failed, if it did.
-fn try_save(folder: Path?, app: App) -> LogLine? {
-  sitting.save(folder, app.snapshot()) catch e { return "hidden-tune: couldn't save the hunt: {e}" }
-  none
-}
-
 pub fn main() -> u8 {
   options = cli.read<Options>("hidden-tune") catch e { return cli.report(e) }
   folder = saves_folder(options)
@@ -58,12 +59,12 @@ pub fn main() -> u8 {
     return io.report(1, "hidden-tune: {e}")
   }
 
-  ending = run_on_screen(edit app) catch e {
+  ending = run_on_screen(edit app, folder) catch e {
     return io.report(1, "hidden-tune: can't use the terminal: {e}")
   }
 
   // This comes before the score, since a terminal that has closed can't be printed to.
-  failure = try_save(folder, app)
+  failure = try_save(folder, app.snapshot())
   Console.print("Piece {app.piece_number}: {progress.summary(app)}.")
   if failure is some(reason) { Log.line(reason) }
   match ending {

@@ -41,7 +41,7 @@ test "--piece chooses the piece, and the score is printed at the end" {
   run_as_written()
   Env.arguments = ["--piece", "7", "--saves", "saves"]
   Stdin.after(1s, " lllllll ")
-  Stdin.after(3s, "qq")
+  Stdin.after(3s, "q")
   expect main() == 0 and Stdout.out.ends_with("Piece 7: 1 of 24 found, 10 points.\n")
 }
 
@@ -62,4 +62,10 @@ test "Ctrl-Z and Ctrl-L are left to the terminal" {
 
   // Either one has the screen drawn again, and the game never sees it, so the welcome stays.
   expect main() == 0 and Stdout.out.utf8_lossy().count("Press Space on") == 2
+}
+
+test "with no home folder she can play, and is told why her tip isn't saved" {
+  run_as_written()
+  Stdin.after(1s, "tqq")
+  expect main() == 1 and Log.lines.any(line => line.contains("there's no home folder"))
 }

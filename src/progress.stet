@@ -5,6 +5,13 @@ import ./disguise
 import ./palette { bright, ink }
 import ./piece { total_ticks }
 
+pub const not_saved = "Not saved"
+
+// This follows the title of every page.
+pub fn warning(app: App) -> Text {
+  if app.is_unsaved { "  {not_saved}" } else { "" }
+}
+
 pub fn summary(app: App) -> Text {
   found = app.hunt.finds.size
   count = if app.is_complete() { "All {found}" } else { "{found} of {app.sightings.size}" }
@@ -25,10 +32,12 @@ fn draw_map(edit frame: Frame, left: Int, row: Int, width: Int, app: App) {
 pub fn draw_title(edit frame: Frame, row: Int, app: App) {
   title = "Piece {app.piece_number}"
   frame.put(0, row, title, ink(palette.text))
+  frame.append(warning(app), bright(palette.mark))
 
   // The map leaves room for the longest score, so that it doesn't move as the score grows.
   score_columns = 28
-  draw_map(edit frame, title.size + 2, row, frame.columns - title.size - 2 - score_columns, app)
+  left = title.size + warning(app).size + 2
+  draw_map(edit frame, left, row, frame.columns - left - score_columns, app)
   score = summary(app)
   style = if app.is_complete() { bright(palette.gold) } else { ink(palette.text) }
   frame.put(frame.columns - score.size, row, score, style)

@@ -43,7 +43,6 @@ test "a hunt comes back with the same view and its finds lit, and they don't sco
     first = play("--piece 105", two_finds, "+7 quickened ×2")
     scenarios.wait(1s)
     left = frame(first).runs()
-    first.type_text("q")
     quit(first)
     expect first.stdout().contains("Piece 105: 2 of 24 found, 17 points.")
 
@@ -80,12 +79,76 @@ test "a hunt with no find and no tip isn't saved, and --saves keeps hunts apart"
 
 test "a damaged hunt is named and left as it is" with scenarios {
   on_a_machine(() => {
-    quit(play("--piece 105", "{two_finds}q", "17 points"))
+    quit(play("--piece 105", two_finds, "17 points"))
     whole = read_file(saved_105) else panic("it wasn't saved")
     half = whole.first_bytes(whole.size / 2)
     write_file(saved_105, half)
     warning = "hidden-tune: the saved hunt {saved_105} is damaged: it's cut short or garbled\n"
     expect run_command("--piece 105") == CommandResult { exit_code: 1, stderr: warning }
     expect read_file(saved_105) == half
+  })
+}
+
+test "a tip outlasts a kill, and still halves its points" with scenarios {
+  on_a_machine(() => {
+    first = play("--piece 105", "t", "The cursor is in one")
+    first.signal(:kill)
+    _ = first.wait_for_exit(1s)
+    second = play("--piece 105", "", "Welcome back: 0 of 24 found, 0 points.")
+    press(second, "hhhh{opening_find}", "+5 plain, in the alto")
+  })
+}
+
+test "if the folder is an ordinary file, she plays on, and q asks and then says why"
+    with scenarios {
+  on_a_machine(() => {
+    write_file("notes", "mine")
+    quit(play("--saves notes", "", "The piece opens"))
+
+    game = play("--piece 105 --saves notes", opening_find, "+10 plain")
+    press(game, "", "Not saved")
+    press(game, "q", "Press q again")
+    press(game, "q", "Piece 105: 1 of 24 found, 10 points.")
+    expect game.wait_for_exit(1s) == 1
+    expect game.terminal_output().contains("hidden-tune: couldn't save the hunt: \"notes")
+    expect read_file("notes") == "mine"
+  })
+}
+
+test "after a full disk, the next save keeps everything" with scenarios {
+  (keys, expected) = each(("q", "Piece 105: 2 of"), ("t", "The cursor is in one"))
+  on_a_machine(() => {
+    main_host().edit_disk(disk => disk.free_bytes = 0)
+    first = play("--piece 105", "{two_finds}q", "Press q again")
+    main_host().edit_disk(disk => disk.free_bytes = 1_000_000)
+    press(first, keys, expected)
+    first.signal(:kill)
+    _ = first.wait_for_exit(1s)
+    _ = play("--piece 105", "", "Welcome back: 2 of 24 found, 17 points.")
+  })
+}
+
+test "if only her place can't be saved, q doesn't ask, but says why" with scenarios {
+  (key, exit_code) = each(("q", 1), ("\x03", 130))
+  on_a_machine(() => {
+    game = play("--piece 105", opening_find, "+10 plain")
+    main_host().edit_disk(disk => disk.free_bytes = 0)
+    press(game, key, "couldn't save the hunt")
+    expect game.wait_for_exit(1s) == exit_code
+  })
+}
+
+test "a hunt that was out of reach at the start isn't replaced by the one she began"
+    with scenarios {
+  on_a_machine(() => {
+    quit(play("--piece 105", two_finds, "17 points"))
+    saved = read_file(saved_105)
+    main_host().edit_disk(disk => disk.denied = ["/home/ann/.hidden-tune", saved_105])
+    game = play("--piece 105", "", "The piece opens")
+    main_host().edit_disk(disk => disk.denied = [])
+    press(game, opening_find, "Not saved")
+    game.type_text("qq")
+    expect game.wait_for_exit(1s) == 1 and game.terminal_output().contains("holds another hunt")
+    expect read_file(saved_105) == saved
   })
 }

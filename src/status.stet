@@ -6,7 +6,7 @@ import ./palette { bright, ink }
 import ./piece { pitch_name, ticks_per_bar }
 import ./progress
 
-pub const quit_question = "This hunt won't be saved. Press q again to quit."
+pub const quit_question = "You may lose your latest finds and tips. Press q again to quit."
 
 // Returns none if the usual line says enough.
 fn notice_text(notice: Notice, app: App, columns: Int) -> Text? {

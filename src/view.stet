@@ -8,6 +8,7 @@ import ./palette { ink }
 import ./progress
 import ./roll
 import ./roll_view
+import ./snapshot { Snapshot }
 import ./status
 
 // Above the roll are the title, the cards and the ruler.
@@ -65,13 +66,14 @@ const help_lines = [
   "f                 the logbook: your finds, and what's left to find",
 ]
 
-// This runs again after every key or timer.
-pub fn show(edit app: App, has_color: Bool) {
+// This runs again after every key or timer. `save` returns whether it succeeded.
+pub fn show(edit app: App, has_color: Bool, save: fn(Snapshot) -> Bool) {
   // App's own claims are about its methods, and wouldn't stop a key from replacing all of it.
   claim app.hunt.keeps(old app.hunt)
 
   ui.with_size((columns, rows) => {
     if columns < min_columns or rows < min_rows {
+      if app.is_unsaved { ui.text(progress.not_saved) }
       if app.notice == :confirm_quit { ui.text(status.quit_question) }
       ui.text("Please enlarge the terminal to {min_columns} by {min_rows}, or press q to quit.")
       if ui.is_pressed(:char('q')) { app.act(:quit) }
@@ -86,7 +88,7 @@ pub fn show(edit app: App, has_color: Bool) {
 
       // Ctrl-C, Ctrl-Z and Ctrl-L keep their usual meanings.
       if mods is :ctrl and key is :char('c' | 'z' | 'l') { return false }
-      press(edit app, key, mods)
+      press(edit app, key, mods, save)
       true
     })
 
@@ -96,7 +98,7 @@ pub fn show(edit app: App, has_color: Bool) {
   if app.notes_to_light > 0 and ui.every("lighting", lighting_beat) { app.light_next_note() }
 }
 
-fn press(edit app: App, key: Key, mods: Mods) {
+fn press(edit app: App, key: Key, mods: Mods, save: fn(Snapshot) -> Bool) {
   claim app.hunt.keeps(old app.hunt)
 
   // Any key but a second q takes the question back.
@@ -110,6 +112,11 @@ fn press(edit app: App, key: Key, mods: Mods) {
     app.open_logbook()
   } else if action_with(key, mods) is some(action) {
     app.act(action)
+
+    // The screen isn't drawn until this returns.
+    if app.notice is some(:verdict(:found(_)) | :tip(_)) and save(app.snapshot()) {
+      app.note_saved()
+    }
   } else {
     app.dismiss_notice()
   }
@@ -138,7 +145,7 @@ fn draw(edit frame: Frame, app: App, has_color: Bool) {
   }
 
   if app.notice == :help {
-    draw_help(edit frame)
+    draw_help(edit frame, app)
   } else if app.logbook_row is some(chosen) {
     progress.draw_title(edit frame, 0, app)
     logbook.draw(edit frame, 2, frame.rows - 2 - rows_below_roll, app, chosen)
@@ -165,7 +172,8 @@ fn draw_hunt(edit frame: Frame, app: App, has_color: Bool) {
   progress.draw_finds(edit frame, roll_top + roll_rows + 1, spare_rows, app)
 }
 
-fn draw_help(edit frame: Frame) {
+fn draw_help(edit frame: Frame, app: App) {
   frame.put(2, 0, "Find the Hidden Tune", palette.bright(palette.gold))
+  frame.append(progress.warning(app), palette.bright(palette.mark))
   for index, line in help_lines { frame.put(2, 2 + index, line, ink(palette.text)) }
 }

@@ -14,7 +14,13 @@ const up = "\x1b[A"
 const down = "\x1b[B"
 const home = "\x1b[H"
 
-type Game { app: App, session: ui.Session, has_color: Bool = true }
+type Game {
+  app: App,
+  session: ui.Session,
+  has_color: Bool = true,
+  can_save: Bool = true,
+  saved: Snapshot? = none,
+}
 
 fn Game.new(size: (Int, Int) = (80, 24), piece_number: u32 = 1) -> Game {
   Game { app: App.new(piece_number), session: ui.Session.new(size) }
@@ -22,7 +28,12 @@ fn Game.new(size: (Int, Int) = (80, 24), piece_number: u32 = 1) -> Game {
 
 fn Game.press(edit self, keys: Str) -> Frame {
   @session.send_keys(keys, uses_alt: false)
-  @session.render((edit provider) => with ui.View = edit provider { show(edit @app, @has_color) })
+  @session.render((edit provider) => with ui.View = edit provider {
+    show(edit @app, @has_color, hunt => {
+      if @can_save { @saved = hunt }
+      @can_save
+    })
+  })
 }
 
 fn screen_after(keys: Str, size: (Int, Int) = (80, 24)) -> Text {
@@ -151,8 +162,8 @@ test "on the smallest screen, the help says how intervals are counted, and has a
 }
 
 test "q quits at once if there's nothing to lose, and otherwise asks first" {
-  var fresh = Game.new(), game = Game.new()
-  _ = fresh.press("q")
+  var fresh = Game.new(), game = Game { ..Game.new(), can_save: false }
+  _ = fresh.press(each("q", "tq", " lllllll q"))
   expect fresh.session.has_quit()
 
   expect game.press(" lllllll qlqxq").text().contains("Press q again")
@@ -162,7 +173,7 @@ test "q quits at once if there's nothing to lose, and otherwise asks first" {
 }
 
 test "q still asks first if the terminal has shrunk since her find" {
-  var game = Game.new()
+  var game = Game { ..Game.new(), can_save: false }
   _ = game.press(" lllllll ")
   game.session.resize(each((71, 24), (80, 15)))
   expect game.press("").text().contains("enlarge the terminal")
@@ -173,7 +184,7 @@ test "q still asks first if the terminal has shrunk since her find" {
 
 test "any keys on any size of screen can be drawn" (keys: List<u8>, columns: u8, rows: u8) {
   set_time_limit(120s)
-  choices = "hjkl[]gG+-- t?x"
+  choices = "hjkl[]gG+-- t?xf\r"
   var game = Game.new((60 + Int(columns) % 100, 10 + Int(rows) % 50))
   for key in keys.first_items(30) {
     at = key % choices.size
@@ -357,6 +368,8 @@ test "whatever she does, the title agrees with a plain tally of her finds" (move
       .lines()[0]
       .ends_with(" {claimed.size} of 24 found, {points} points")
     expect game.app.hunt.finds == claimed
+    expect (game.saved?.finds else []) == claimed
+    expect Set.of(game.saved?.tipped else []) == Set.of(tipped)
   }
 }
 
@@ -472,7 +485,7 @@ test "each key does what README.md's table says" {
 
   for key in keys {
     // Away from the start and with a mark, no two actions have the same effect.
-    var game = Game.new()
+    var game = Game { ..Game.new(), can_save: false }
     _ = game.press("]]]] l")
     var expected = copy game.app
     expected.act(action)
@@ -616,7 +629,7 @@ test "an empty logbook says so and has nothing to choose, and q quits from it" {
 }
 
 test "q asks first in the logbook too, and any other key takes the question back" {
-  var game = Game.new()
+  var game = Game { ..Game.new(), can_save: false }
   expect game.press(" lllllll qfqkqxq").text().contains("Press q again")
   expect not game.session.has_quit()
   _ = game.press("q")
@@ -667,4 +680,34 @@ test "the logbook counts what's still hidden, under each kind that's true of it"
 
   // A sighting that a tip has shown is hidden until she claims it.
   expect game.press("ftf").text().contains("22 in all")
+}
+
+test "every page says Not saved until a later save has kept everything" {
+  var game = Game { ..Game.new((72, 16), 4_294_967_295), can_save: false }
+  expect not game.press("").text().contains("Not saved")
+  for keys in [each("t", " lllllll "), "l", "?", "x", "f", "q", "f"] {
+    expect game.press(keys).text().contains("Not saved")
+  }
+
+  game.session.resize((40, 10))
+  expect game.press("").text().contains("Not saved")
+  game.session.resize((72, 16))
+  game.can_save = true
+  expect not game.press("Gt").text().contains("Not saved") and game.saved == game.app.snapshot()
+}
+
+test "a tip that she's had before leaves nothing unsaved, even if its save fails" {
+  var game = Game.new()
+  _ = game.press("t")
+  game.can_save = false
+  expect not game.press("t").text().contains("Not saved")
+  _ = game.press("q")
+  expect game.session.has_quit()
+}
+
+test "q asks first in a finished hunt that isn't saved" {
+  var game = Game { ..Game.new(), can_save: false }
+  _ = game.press("+")
+  for found in copy game.app.sightings { game.mark_ends(found) }
+  expect game.press("q").text().contains("Press q again") and game.app.is_complete()
 }

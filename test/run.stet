@@ -35,7 +35,6 @@ fn play(columns: tui.Dimension, rows: tui.Dimension, home: system.Setting) {
     (" lllllll ", "+10 plain, in the alto"),
     (" hhhhhhh ", "Found before: plain"),
     ("]]]------", "▏193"),
-    ("q", "Press q again"),
     ("q", "found, 10 points."),
   ] {
     terminal.add(keys.bytes)
