@@ -152,3 +152,58 @@ test "a hunt that was out of reach at the start isn't replaced by the one she be
     expect read_file(saved_105) == saved
   })
 }
+
+const open_elsewhere = CommandResult {
+  exit_code: 1,
+  stderr: "hidden-tune: piece 105 is open in another game\n",
+}
+
+test "a piece can be open in just one game, and other pieces and folders stay free" with scenarios {
+  on_a_machine(() => {
+    first = play("--piece 105", "", "The piece opens")
+    expect run_command("--piece 105") == open_elsewhere
+    quit(play("--piece 23", opening_find, "+10 plain"))
+    quit(play("--piece 105 --saves replay", opening_find, "+10 plain"))
+    press(first, two_finds, "17 points")
+    expect run_command("--piece 105") == open_elsewhere
+    quit(first)
+    _ = play("--piece 105", "", "Welcome back: 2 of 24")
+  })
+}
+
+test "of several games that start at once, just one gets the piece" with scenarios {
+  on_a_machine(() => {
+    games = simulate(only: [], () => {
+      started = List.filled_by(3, _ => start_command("--piece 105", has_terminal: true))
+      scenarios.wait(10s)
+      started
+    })
+
+    expect games.count(game => game.exit_code() is none) == 1
+    expect games.count(game => game.exit_code() == 1) == 2
+  })
+}
+
+test "a game takes its piece at the first save after the folder becomes usable" with scenarios {
+  on_a_machine(() => {
+    write_file("notes", "mine")
+    game = play("--piece 105 --saves notes", opening_find, "Not saved")
+    scenarios.remove_file("notes")
+    press(game, "t", "The cursor is in one")
+    press(game, "l", "soprano")
+    expect not frame(game).text().contains("Not saved")
+    expect run_command("--piece 105 --saves notes") == open_elsewhere
+  })
+}
+
+test "a game can't save a piece that another took while the folder was unusable" with scenarios {
+  on_a_machine(() => {
+    write_file("notes", "mine")
+    first = play("--piece 105 --saves notes", "t", "Not saved")
+    scenarios.remove_file("notes")
+    second = play("--piece 105 --saves notes", "", "The piece opens")
+    press(first, "qq", "piece 105 is open in another game")
+    press(second, opening_find, "+10 plain")
+    quit(second)
+  })
+}
