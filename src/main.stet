@@ -1,4 +1,4 @@
-// hidden-tune [--piece NUMBER] [--saves FOLDER]
+// hidden-tune [--piece NUMBER | --new | --list] [--saves FOLDER]
 //
 // A hunt for one short tune, which hides in disguise throughout a long piece.
 import cli
@@ -9,23 +9,25 @@ import terminal
 import extra/term_ui as ui
 import ./app { App }
 import ./progress
+import ./saves
 import ./sitting
 import ./snapshot { Snapshot }
 import ./view
 
 // Find a tune of eight notes that hides in disguise throughout a long piece.
 data Options {
-  piece: u32?,       // hunt in this piece, and not in a random one
+  piece: u32?,       // resume or begin this piece, and not the unfinished hunt that was saved last
+  new: Bool,         // begin a random piece that has nothing saved
+  list: Bool,        // print the score of each saved hunt
   saves: cli.File?,  // keep hunts in this folder, and not in .hidden-tune in your home folder
 }
+  where [piece is not none, new, list].count(is_given => is_given) <= 1,
+    "give just one of --piece, --new and --list"
 
 Options is cli.Cli { piece as "-p --piece NUMBER", saves as "--saves FOLDER" }
 
 // How long the program has to finish after a signal such as SIGTERM.
 const time_to_stop = 5s
-
-// It's short enough to remember, or to pass to a friend.
-fn random_piece_number() -> u32 { u32(1 + Random.below(99_999)) }
 
 // Returns why it failed, if it did.
 fn try_save(folder: Path?, hunt: Snapshot) -> LogLine? {
@@ -55,9 +57,19 @@ fn saves_folder(options: Options) -> Path? {
 pub fn main() -> u8 {
   options = cli.read<Options>("hidden-tune") catch e { return cli.report(e) }
   folder = saves_folder(options)
-  var app = sitting.begin(folder, options.piece else random_piece_number()) catch e {
-    return io.report(1, "hidden-tune: {e}")
+  if options.list {
+    list_hunts(folder) catch e {
+      return io.report(1, "hidden-tune: can't list the hunts: {e}")
+    }
+
+    return 0
   }
+
+  play(folder, options.piece else sitting.choose_piece(folder, options.new))
+}
+
+fn play(folder: Path?, piece_number: u32) -> u8 {
+  var app = sitting.begin(folder, piece_number) catch e { return io.report(1, "hidden-tune: {e}") }
 
   ending = run_on_screen(edit app, folder) catch e {
     return io.report(1, "hidden-tune: can't use the terminal: {e}")
@@ -65,10 +77,21 @@ pub fn main() -> u8 {
 
   // This comes before the score, since a terminal that has closed can't be printed to.
   failure = try_save(folder, app.snapshot())
-  Console.print("Piece {app.piece_number}: {progress.summary(app)}.")
+  Console.print(score_line(app))
   if failure is some(reason) { Log.line(reason) }
   match ending {
     :quit => if failure is none { 0 } else { 1 }
     :interrupted => 130  // as a shell reports Ctrl-C
   }
 }
+
+fn list_hunts(folder: Path?) {
+  claim never uses files except [files.read]
+
+  path = folder else fail sitting.NoFolder {}
+  var lines = List<Text>()
+  sitting.each_hunt(path, saves.last_saved_first(path), app => lines.push(score_line(app)))
+  Console.print(if lines.is_empty() { "No saved hunts." } else { lines.join("\n") })
+}
+
+fn score_line(app: App) -> Text { "Piece {app.piece_number}: {progress.summary(app)}." }

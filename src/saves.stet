@@ -32,8 +32,7 @@ fn file_name(piece_number: u32) -> Text { "piece-{piece_number}.hunt" }
 
 fn path_of(folder: Path, piece_number: u32) -> Path { "{folder}/{file_name(piece_number)}" }
 
-// Returns the pieces that have a file, damaged or not.
-pub fn piece_numbers(folder: Path) -> List<u32> {
+fn piece_numbers(folder: Path) -> List<u32> {
   names = io.list_names(folder) catch io.Error { reason: :missing, .. } { return [] }
   names.filter_map(name => {
     number = try u32.of(try name.trim_prefix("piece-").trim_suffix(".hunt").to_int())
@@ -67,6 +66,11 @@ pub fn load(folder: Path, piece_number: u32) -> App? {
 fn save_times(folder: Path) -> List<(u32, Int)> {
   piece_numbers(folder)
     .map(number => (number, (read(path_of(folder, number)).saved_at) catch _ { 0 }))
+}
+
+// Returns the pieces that have a file, damaged or not.
+pub fn last_saved_first(folder: Path) -> List<u32> {
+  save_times(folder).sorted_by(((_, time)) => time).reversed().map(((number, _)) => number)
 }
 
 // This is later than every save so far, even if the clock has been set back.

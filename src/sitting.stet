@@ -12,6 +12,42 @@ pub NoFolder is Shown {
   fn text(self) -> LogLine { "there's no home folder, so name a folder with --saves" }
 }
 
+// Visits these pieces' hunts, and passes over a damaged one with a warning.
+pub fn each_hunt(folder: Path, piece_numbers: [u32], visit: fn(App)) {
+  for number in piece_numbers {
+    saved = saves.load(folder, number) catch saves.Damaged(damaged) {
+      Log.line("hidden-tune: {damaged}")
+      continue
+    }
+
+    if saved is some(app) { visit(app) }
+  }
+}
+
+// Returns the unfinished hunt that was saved last, or else a random piece that has nothing saved.
+pub fn choose_piece(folder: Path?, wants_new: Bool) -> u32 {
+  path = folder else return random_piece([])
+  saved = saves.last_saved_first(path) catch _ { return random_piece([]) }
+
+  var unfinished = List<u32>()
+  each_hunt(path, saved, app => if not app.is_complete() {
+    unfinished.push(app.piece_number)
+  }) catch _ {
+    return random_piece(saved)
+  }
+
+  if not wants_new and unfinished.first() is some(number) { number } else { random_piece(saved) }
+}
+
+// It's short enough to remember, or to pass to a friend.
+fn random_piece(taken: [u32]) -> u32 {
+  claim not taken.has(result)
+
+  var number = u32(1 + Random.below(99_999))
+  while taken.has(number) { number += 1 }
+  number
+}
+
 // Resumes the piece's hunt, or begins it. If the folder is unusable, she plays anyway.
 pub fn begin(folder: Path?, piece_number: u32) -> App {
   path = folder else return App.new(piece_number)

@@ -4,7 +4,7 @@ import server/scenarios {
   CommandResult, HostProcess, becomes_true, main_host, read_file, run_command, start_command,
   write_file,
 }
-import ./helpers { opening_find, two_finds }
+import ./helpers { after_finds, opening_find, two_finds }
 import ./main
 
 const saved_105 = "/home/ann/.hidden-tune/piece-105.hunt"
@@ -46,7 +46,7 @@ test "a hunt comes back with the same view and its finds lit, and they don't sco
     quit(first)
     expect first.stdout().contains("Piece 105: 2 of 24 found, 17 points.")
 
-    second = play("--piece 105", "", "Welcome back: 2 of 24 found, 17 points.")
+    second = play(each("", "--piece 105"), "", "Welcome back: 2 of 24 found, 17 points.")
     expect frame(second).runs()[..22] == left[..22]
     press(second, " hhhhhhh ", "Found before: quickened ×2")
     press(second, "", "2 of 24 found, 17 points")
@@ -85,6 +85,12 @@ test "a damaged hunt is named and left as it is" with scenarios {
     write_file(saved_105, half)
     warning = "hidden-tune: the saved hunt {saved_105} is damaged: it's cut short or garbled\n"
     expect run_command("--piece 105") == CommandResult { exit_code: 1, stderr: warning }
+    expect run_command("--list") == CommandResult { stdout: "No saved hunts.\n", stderr: warning }
+
+    other = play("", "", "The piece opens")
+    expect other.terminal_output().contains(warning.trim())
+    expect not frame(other).text().contains("Piece 105 ")
+    quit(other)
     expect read_file(saved_105) == half
   })
 }
@@ -163,9 +169,10 @@ test "a piece can be open in just one game, and other pieces and folders stay fr
     first = play("--piece 105", "", "The piece opens")
     expect run_command("--piece 105") == open_elsewhere
     quit(play("--piece 23", opening_find, "+10 plain"))
+    expect listed() == ["Piece 23: 1 of 25 found, 10 points."]
     quit(play("--piece 105 --saves replay", opening_find, "+10 plain"))
     press(first, two_finds, "17 points")
-    expect run_command("--piece 105") == open_elsewhere
+    expect run_command("--piece 105") == open_elsewhere and run_command("") == open_elsewhere
     quit(first)
     _ = play("--piece 105", "", "Welcome back: 2 of 24")
   })
@@ -205,5 +212,65 @@ test "a game can't save a piece that another took while the folder was unusable"
     press(first, "qq", "piece 105 is open in another game")
     press(second, opening_find, "+10 plain")
     quit(second)
+  })
+}
+
+fn listed() -> List<Text> {
+  listing = run_command("--list")
+  expect listing.exit_code == 0 and listing.stderr == ""
+  listing.stdout.lines().map(line => copy line)
+}
+
+test "hunts are listed last saved first, and a plain start resumes the last unfinished one"
+    with scenarios {
+  on_a_machine(() => {
+    expect listed() == ["No saved hunts."]
+    expect not main_host().edit_disk(disk => disk.is_folder("/home/ann/.hidden-tune"))
+    quit(play("--piece 105", two_finds, "17 points"))
+    quit(play("--piece 23", opening_find, "10 points"))
+    quit(play("--piece 7", "]", "Piece 7"))
+    expect listed()
+      == ["Piece 23: 1 of 25 found, 10 points.", "Piece 105: 2 of 24 found, 17 points."]
+    quit(play("", "", "Piece 23 "))
+    quit(play("--new", "", "The piece opens"))
+
+    finished = after_finds(23, List.filled_by(25, index => index)).snapshot()
+    main_host()
+      .run_function(() => saves.store("/home/ann/.hidden-tune", finished) catch e { panic("{e}") })
+    quit(play("--piece 23", "", "Welcome back: All 25 found"))
+    quit(play("", "", "Piece 105 "))
+  })
+}
+
+test "the last hunt saved comes first, even if the clock has been set back" with scenarios {
+  on_a_machine(() => {
+    games = [
+      play("--piece 1", "t", "in one"),
+      play("--piece 3", "t", "in one"),
+      play("--piece 2", "t", "in one"),
+    ]
+    for game in games.reversed() {
+      scenarios.move_clock(-24h)
+      quit(game)
+    }
+
+    expect listed().map(line => copy line.first_bytes(7)) == ["Piece 1", "Piece 3", "Piece 2"]
+  })
+}
+
+test "any two of --piece, --new and --list are a usage error" with scenarios {
+  on_a_machine(() => {
+    for arguments in ["--new --piece 7", "--list -p 7", "--new --list", "--new --list --piece 7"] {
+      refusal = run_command(arguments)
+      expect refusal.exit_code == 2 and refusal.stderr.contains("give just one of")
+    }
+  })
+}
+
+test "--list doesn't take an unusable folder for an empty one" with scenarios {
+  on_a_machine(() => {
+    write_file("notes", "mine")
+    listing = run_command("--list --saves notes")
+    expect listing.exit_code == 1 and listing.stdout == "" and listing.stderr.contains("notes")
   })
 }
