@@ -7,6 +7,7 @@ import server/scenarios {
 import ./helpers { after_finds, opening_find, two_finds }
 import ./main
 
+const saves_folder: Path = "/home/ann/.hidden-tune"
 const saved_105 = "/home/ann/.hidden-tune/piece-105.hunt"
 
 fn on_a_machine(scene: fn()) {
@@ -235,8 +236,7 @@ test "hunts are listed last saved first, and a plain start resumes the last unfi
     quit(play("--new", "", "The piece opens"))
 
     finished = after_finds(23, List.filled_by(25, index => index)).snapshot()
-    main_host()
-      .run_function(() => saves.store("/home/ann/.hidden-tune", finished) catch e { panic("{e}") })
+    main_host().run_function(() => saves.store(saves_folder, finished) catch e { panic("{e}") })
     quit(play("--piece 23", "", "Welcome back: All 25 found"))
     quit(play("", "", "Piece 105 "))
   })
@@ -273,4 +273,32 @@ test "--list doesn't take an unusable folder for an empty one" with scenarios {
     listing = run_command("--list --saves notes")
     expect listing.exit_code == 1 and listing.stdout == "" and listing.stderr.contains("notes")
   })
+}
+
+test "whatever fails, she comes back to all that the screen showed without Not saved"
+    with scenarios {
+  set_time_limit(120s)
+  on_a_machine(() => {
+    quit(play("--piece 105", opening_find, "+10 plain"))
+    var was_tipped = false, has_found = false
+    simulate(() => {
+      game = start_command("--piece 105", has_terminal: true)
+      was_tipped = shows_as_saved(game, "t", "The cursor is in one: quickened")
+      has_found = shows_as_saved(game, "hhhh lllllll ", "+7 quickened")
+      game.type_text("\x03")
+      _ = game.wait_for_exit(1h)
+    })
+
+    scenarios.power_loss()
+    saved = main_host().run_function(() => saves.load(saves_folder, 105) catch e { panic("{e}") })
+    hunt = saved?.hunt else panic("the hunt is gone")
+    expect hunt.score() == 17 or (hunt.score() == 10 and not has_found)
+    expect hunt.tipped.size == 1 or not was_tipped
+  })
+}
+
+fn shows_as_saved(game: HostProcess, keys: Str, text: Str) -> Bool {
+  game.type_text(keys)
+  becomes_true(1s, () => frame(game).text().contains(text))
+    and not frame(game).text().contains("Not saved")
 }

@@ -1,0 +1,69 @@
+#!/usr/bin/env python3
+# Tries the built program, PROGRAM, against real files, locks and signals.
+import fcntl, os, pty, re, select, shutil, signal, struct, subprocess, termios
+
+PROGRAM = os.environ["PROGRAM"]
+os.environ.update(HOME=os.path.abspath("home"), TERM="xterm")
+FIND = " lllllll "
+
+
+class Game:
+    def __init__(self, *arguments):
+        self.pid, self.terminal = pty.fork()
+        if self.pid == 0:
+            fcntl.ioctl(0, termios.TIOCSWINSZ, struct.pack("4H", 24, 80, 0, 0))
+            os.execv(PROGRAM, [PROGRAM, *arguments])
+
+    # Ctrl-L has the whole screen sent again, and not just what has changed.
+    def press(self, keys, expected):
+        os.write(self.terminal, (keys and keys + "\x0c").encode())
+        output = b""
+        while expected.encode() not in re.sub(rb"\x1b\[[0-9;]*m", b"", output):
+            assert select.select([self.terminal], [], [], 30)[0], (expected, output)
+            output += os.read(self.terminal, 65536)
+        return self
+
+    def stop(self, kind):
+        os.kill(self.pid, kind)
+        try:
+            while os.read(self.terminal, 65536):
+                pass
+        except OSError:  # The terminal has closed.
+            pass
+        assert os.waitstatus_to_exitcode(os.waitpid(self.pid, 0)[1]) == -kind
+
+
+def run(*arguments):
+    return subprocess.run([PROGRAM, *arguments], input="", capture_output=True, text=True, timeout=30)
+
+
+def is_open(*arguments):
+    second = run("--piece", "105", *arguments)
+    return second.returncode == 1 and "open in another game" in second.stderr
+
+
+# A kill frees the piece and keeps the tip, and SIGTERM keeps the mark.
+game = Game("--piece", "105").press("", "The piece opens").press("t", "The cursor is in one")
+assert is_open()
+game.stop(signal.SIGKILL)
+Game().press("", "Welcome back: 0 of 24").press("hhhh ", "Now mark").stop(signal.SIGTERM)
+Game().press("", "Welcome back").press("lllllll ", "+5 plain").stop(signal.SIGKILL)
+assert run("--list").stdout == "Piece 105: 1 of 24 found, 5 points.\n"
+
+# A pipe in a hunt's place is damaged, and holds nothing up.
+os.mkfifo("home/.hidden-tune/piece-7.hunt")
+listing = run("--list")
+assert listing.returncode == 0 and "piece-7.hunt" in listing.stderr, listing
+
+# A save makes the folder and takes the piece, if the folder was unusable or has been removed.
+open("saves", "w").close()
+game = Game("--piece", "105", "--saves", "saves/new").press("", "The piece opens")
+game.press(FIND, "Not saved")
+os.remove("saves")
+game.press("t", "The cursor is in one")
+assert is_open("--saves", "saves/new")
+shutil.rmtree("saves")
+game.press("hhhh" + FIND, "+7 quickened")
+assert is_open("--saves", "saves/new")
+game.stop(signal.SIGKILL)
+assert run("--list", "--saves", "saves/new").stdout == "Piece 105: 2 of 24 found, 17 points.\n"
