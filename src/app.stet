@@ -57,6 +57,15 @@ pub type App {
   claim lists_all(@sightings, @hunt.piece, @hunt.tune)
   claim @camera.is_within_piece()
 
+  // A saved hunt has to meet these, or it's taken for damaged.
+  claim @hunt.piece == composer.compose(@piece_number).piece
+  claim @hunt.tune == composer.compose(@piece_number).tune
+  claim @hunt.tipped.all_distinct(shown => shown)
+    and @hunt.tipped.all(shown => @sightings.has(shown))
+  claim if @mark is some(note) { @hunt.piece.has(note) }
+  claim @hunt.piece.has(@cursor.note)
+  claim 0 <= @camera.column_of(@cursor.tick) < @camera.columns
+
   // Whatever she does, she keeps her finds, the piece and the tune.
   claim every method {
     @hunt.keeps(old @hunt) and @sightings == old @sightings and @piece_number == old @piece_number
@@ -65,9 +74,7 @@ pub type App {
   // Only a mark or a tip changes the hunt at all.
   claim every method except [act, mark_note, give_tip] { @hunt == old @hunt }
   claim every method except [act, mark_note, give_tip] { @mark == old @mark }
-  claim every method except [act, mark_note, give_tip, note_saved] {
-    @is_unsaved == old @is_unsaved
-  }
+  claim every method except [act, mark_note, give_tip, save_with] { @is_unsaved == old @is_unsaved }
 
 // The score and the finds are as they were, unless she's told of a new find, which adds its points.
 spec fn App.scores_only_a_new_find(self, before: Hunt) -> Bool {
@@ -153,6 +160,7 @@ spec fn App.shows_cursor(self) -> Bool {
 pub fn App.new(piece_number: u32) -> App {
   composition = composer.compose(piece_number)
   opening = composition.planted[0].first()
+  if not composition.piece.has(opening) { panic("the composer left out the opening") }
   App {
     piece_number,
     sightings: sighting.all(composition.piece, composition.tune),
@@ -180,6 +188,26 @@ pub fn App.resume(saved: Snapshot) -> App? {
   App { ..fresh, hunt, cursor, own_voice, camera, mark, notice: :welcome_back }
 }
 
+// No hunt that she plays is taken for damaged, and each comes back as it was.
+pub proof fn coming_back_changes_nothing(app: App) {
+  require app.snapshot().has_begun()
+  claim if App.resume(app.snapshot()) returns resumed {
+    resumed is some(back)
+      and back.hunt == app.hunt
+      and back.cursor == app.cursor
+      and back.own_voice == app.own_voice
+      and back.camera == app.camera
+      and back.mark == app.mark
+  }
+
+  if App.new(app.piece_number) returns fresh {
+    prove fresh.hunt.piece == app.hunt.piece and fresh.hunt.tune == app.hunt.tune
+    prove every find in app.hunt.finds { fresh.sightings.has(find) }
+    prove every shown in app.hunt.tipped { fresh.sightings.has(shown) }
+    prove app.snapshot().could_be_played(fresh.hunt.piece, fresh.sightings)
+  }
+}
+
 pub fn App.is_complete(self) -> Bool {
   claim result == every found: Sighting { not @hunt.hides(found) }
 
@@ -205,7 +233,10 @@ pub proof fn finds_add_up_to_the_total(app: App) {
   if app.is_complete() { pigeonhole(app.sightings, found => found.notes, claimed) }
 }
 
-pub fn App.note_saved(edit self) { @is_unsaved = false }
+// `save` returns whether it succeeded.
+pub fn App.save_with(edit self, save: fn(Snapshot) -> Bool) {
+  if save(@snapshot()) { @is_unsaved = false }
+}
 
 pub fn App.dismiss_notice(edit self) { @notice = none }
 
@@ -326,7 +357,7 @@ fn App.give_tip(edit self) {
 
   // Whatever is hidden is in that list, so it was compared with the nearest.
   prove every found: Sighting {
-    if @hunt.hides(found) { hidden.has(found) }
+    if @hunt.hides(found) and found.notes.has(@cursor.note) { nearest.notes.has(@cursor.note) }
   }
 
   if not @hunt.tipped.has(nearest) { @is_unsaved = true }
@@ -337,6 +368,8 @@ fn App.give_tip(edit self) {
 }
 
 pub fn App.show_sighting(edit self, found: Sighting) {
+  proved require is_sighting(found.notes, @hunt.piece, @hunt.tune, found.form)
+
   @cursor = cursor.on(found.notes[middle])
   @camera = roll.best_view(found, @camera.columns)
 }
@@ -383,6 +416,8 @@ pub fn App.is_lit(self, note: Note) -> Bool {
 
 // The cursor moves over the piece, which stays still if it can.
 fn App.step_to(edit self, target: Cursor) {
+  proved require @hunt.piece.has(target.note)
+
   @cursor = target
   @camera = @camera.following(target.tick)
 }

@@ -24,6 +24,8 @@ fn Cursor.stops_at(self, note: Note, camera: Camera) -> Bool {
 }
 
 pub fn Cursor.next(self, piece: Piece, camera: Camera) -> Cursor {
+  claim result.note == @note or piece.has(result.note)
+
   line = piece.line(@note.voice)
   on(
     line.first_where(note => note.start > @note.start and @stops_at(note, camera)) else return self
@@ -31,12 +33,16 @@ pub fn Cursor.next(self, piece: Piece, camera: Camera) -> Cursor {
 }
 
 pub fn Cursor.previous(self, piece: Piece, camera: Camera) -> Cursor {
+  claim result.note == @note or piece.has(result.note)
+
   line = piece.line(@note.voice)
   on(line.last_where(note => note.start < @note.start and @stops_at(note, camera)) else @note)
 }
 
 // Moves to the nearest note of the voice above (1) or below (-1), if there is one.
 pub fn Cursor.in_neighbor(self, piece: Piece, direction: Int) -> Cursor {
+  claim result.note == @note or piece.has(result.note)
+
   voice = Voice.all.get(Int(@note.voice) + direction) else return self
   nearest = piece.line(voice).min_by(note => distance(note, @tick))
   within(nearest else return self, @tick)

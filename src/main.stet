@@ -8,6 +8,7 @@ import settings
 import terminal
 import extra/term_ui as ui
 import ./app { App }
+import ./piece_lock
 import ./progress
 import ./saves
 import ./sitting
@@ -25,6 +26,9 @@ data Options {
     "give just one of --piece, --new and --list"
 
 Options is cli.Cli { piece as "-p --piece NUMBER", saves as "--saves FOLDER" }
+
+// A hunt is only written by the one function that checks it first.
+claim never uses files except [files.read, io.make_folders, piece_lock.hold, saves.store]
 
 // How long the program has to finish after a signal such as SIGTERM.
 const time_to_stop = 5s

@@ -83,8 +83,12 @@ fn next_save_time(folder: Path) -> Int {
 pub fn store(folder: Path, hunt: Snapshot) {
   // It never replaces a damaged file, or one that has a find or a tip which this hunt lacks.
   claim before io.save(_, _, _) {
-    last load returned saved and if saved is some(app) { hunt.continues(app.snapshot()) }
+    last load(_, number) returned saved
+      and number == hunt.piece_number
+      and if saved is some(app) { hunt.continues(app.snapshot()) }
   }
+
+  claim never uses files except [files.read, io.save]
 
   path = path_of(folder, hunt.piece_number)
   if load(folder, hunt.piece_number) is some(app) and not hunt.continues(app.snapshot()) {

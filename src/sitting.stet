@@ -59,6 +59,14 @@ pub fn begin(folder: Path?, piece_number: u32) -> App {
 }
 
 pub fn save(folder: Path?, hunt: Snapshot) {
+  claim before saves.store(_, saved) {
+    saved.has_begun()
+      and last piece_lock.hold(_, number) returned _
+      and number == saved.piece_number
+  }
+
+  claim if succeeds and hunt.has_begun() { saves.store(_, hunt) returned _ }
+
   if not hunt.has_begun() { return }
   path = folder else fail NoFolder {}
 

@@ -1,6 +1,7 @@
 // What's kept of a hunt between sittings. The piece isn't, since its number gives its notes.
 import ./camera { Camera }
 import ./cursor { Cursor }
+import ./hunt { earned }
 import ./piece { Note, Piece, Voice, total_ticks }
 import ./sighting { Sighting }
 
@@ -40,6 +41,13 @@ pub fn Snapshot.could_be_played(self, piece: Piece, sightings: [Sighting]) -> Bo
 
 // Returns whether playing on from the earlier hunt could have led to this one.
 pub fn Snapshot.continues(self, earlier: Snapshot) -> Bool {
+  // It has lost no find, no tip and no points.
+  claim if result {
+    (every find in earlier.finds {
+      @finds.has(find) and earned(find, @tipped) == earned(find, earlier.tipped)
+    }) and every shown in earlier.tipped { @tipped.has(shown) }
+  }
+
   earlier.finds == @finds.first_items(earlier.finds.size)
     and earlier.tipped.all(shown => @tipped.has(shown))
     and earlier.finds.all(find => @tipped.has(find) == earlier.tipped.has(find))

@@ -101,6 +101,11 @@ pub fn show(edit app: App, has_color: Bool, save: fn(Snapshot) -> Bool) {
 fn press(edit app: App, key: Key, mods: Mods, save: fn(Snapshot) -> Bool) {
   claim app.hunt.keeps(old app.hunt)
 
+  // A new find or tip is saved before this returns, and so before it's drawn.
+  claim if app.hunt.finds != old app.hunt.finds or app.hunt.tipped != old app.hunt.tipped {
+    App.save_with called
+  }
+
   // Any key but a second q takes the question back.
   if app.notice == :confirm_quit and action_with(key, mods) != :quit { app.dismiss_notice() }
 
@@ -112,11 +117,7 @@ fn press(edit app: App, key: Key, mods: Mods, save: fn(Snapshot) -> Bool) {
     app.open_logbook()
   } else if action_with(key, mods) is some(action) {
     app.act(action)
-
-    // The screen isn't drawn until this returns.
-    if app.notice is some(:verdict(:found(_)) | :tip(_)) and save(app.snapshot()) {
-      app.note_saved()
-    }
+    if app.notice is some(:verdict(:found(_)) | :tip(_)) { app.save_with(save) }
   } else {
     app.dismiss_notice()
   }
