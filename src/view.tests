@@ -711,3 +711,17 @@ test "q asks first in a finished hunt that isn't saved" {
   for found in copy game.app.sightings { game.mark_ends(found) }
   expect game.press("q").text().contains("Press q again") and game.app.is_complete()
 }
+
+// A resize would move this view, to make room beside the cursor.
+test "on a screen of the same size, a resumed hunt keeps a view with the cursor at its edge" {
+  var left = Game.new((72, 16), 105)
+  before = left.press("t-{down}{home}").text()
+  expect left.app.camera.following(left.app.cursor.tick) != left.app.camera
+
+  var back = Game {
+    ..Game.new((72, 16)),
+    app: App.resume(left.app.snapshot()) else panic("it's damaged"),
+  }
+
+  expect back.press("").text().lines()[..14] == before.lines()[..14]
+}
