@@ -74,6 +74,8 @@ pub fn Hunt.tip_off(edit self, hidden: Sighting) {
     @tipped.has(other) == (other == hidden or (old @tipped).has(other))
   }
 
+  claim if (old @tipped).all_distinct(shown => shown) { @tipped.all_distinct(shown => shown) }
+
   @tipped.push_unique(hidden)
 }
 
