@@ -9,8 +9,10 @@
 6. Every piece has thousands of notes, with the tune hidden throughout: upside down, backward, quick, stretched, shared, and once over a hundred bars in the bass.
 7. Paging from one end of a piece to the other shows me every moment at which a note sounds, at any zoom and screen size, from any voice.
 8. After a scroll, Home or End, my cursor is on a note that's on the screen, and my mark is where I left it.
-9. Leaving and coming back changes nothing: I have the same finds, tips and score as if I'd played in one sitting, even if the game was killed, unless it said "Not saved".
-10. Whatever is in the folder of saved hunts, only real sightings score, each once, and no game ever removes a saved find or tip.
+9. Leaving and coming back changes nothing: I have the same finds, tips, misses and score as if I'd played in one sitting, even if the game was killed, unless it said "Not saved".
+10. Whatever is in the folder of saved hunts, only real sightings score, each once, and no game ever removes a saved find, tip or miss.
+11. My score is always my finds' points less what my misses cost me, and is never below 0.
+12. No pair of notes costs me twice, and the two ends of a real sighting never cost me anything.
 
 ## Other rules that a player would notice
 - Intervals are counted in steps of the C major scale, so any third matches any other third.
@@ -20,6 +22,8 @@
 - Each piece number keeps its notes.
 - A piece has 256 bars, with 24 planted tunes and six decoys. A decoy has one wrong inner note.
 - A refused claim whose two ends suit the tune says which note is the first wrong one.
+- A miss that costs something begins its message with "-2 " or "-1 ". A free one isn't remembered, so its pair may cost later. Misses cost in a finished hunt too.
+- A score of 1 reads "1 point".
 - The total in the title includes accidental sightings. About one piece in twenty has one.
 - Two sightings that share some notes both score. Two voices never sound the same pitch at once, so one passage can't be claimed again in another voice.
 - A tune's first and last notes differ in pitch and in length, so a sighting has just one form.
@@ -34,10 +38,10 @@
 - From far away, the cursor skips haze that's in its own column, but never a bar.
 - With 39 rows or more, each pitch has a row. With fewer, two pitches share a row, and below 24 the roll shows the pitches around the cursor's voice. A tip moves it up or down if its sighting needs that, until the next key. Spare rows list the latest finds.
 - Under NO_COLOR the voices look alike, and finds are brighter than the other notes.
-- A hunt is saved before the screen shows a new find or any tip, and on leaving by q, Ctrl-C or a signal. One with no find and no tip isn't saved.
-- The screen says "Not saved" while a find or a tip is unsaved, and only then does q ask first, even in a finished hunt. If only her place is unsaved, it does neither.
+- A hunt is saved before the screen shows a new find, a miss that costs something or any tip, and on leaving by q, Ctrl-C or a signal. One with no find and no tip isn't saved. One that was saved before misses had a cost has no misses.
+- The screen says "Not saved" while a find, a tip or a miss's cost is unsaved, and only then does q ask first, even in a finished hunt. If only her place is unsaved, it does neither.
 - The score is printed on the way out. If the last save fails, standard error says why, and q exits with 1. Ctrl-C leaves at once, with exit code 130 either way.
-- A saved hunt is damaged if it can't be read, is cut short, or holds what play couldn't produce: another piece's hunt, no find and no tip, a find or a tip that's no sighting or is there twice, a cursor or a mark on no note, or a view that's off the piece or hides the cursor. It's never changed, and its piece is never the random one. `--new` warns of it too.
+- A saved hunt is damaged if it can't be read, is cut short, or holds what play couldn't produce: another piece's hunt, no find and no tip, a find or a tip that's no sighting or is there twice, a miss that couldn't have cost what it did, a cursor or a mark on no note, or a view that's off the piece or hides the cursor. It's never changed, and its piece is never the random one. `--new` warns of it too.
 - A save fails if the file has been damaged meanwhile, or holds a hunt that this game didn't grow from, as when the folder was out of reach at the start. Two hunts are never merged.
 - "Saved last" goes by the order of the saves, even if the clock is set back or the files are copied. Resuming a hunt and leaving it is a save.
 - If the hunt that a start with no piece would resume is open in another game, it says so and exits with 1. It doesn't try the next one.
