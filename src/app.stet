@@ -173,7 +173,13 @@ pub fn App.new(piece_number: u32) -> App {
 
 pub fn App.snapshot(self) -> Snapshot {
   place = Place { cursor: @cursor, own_voice: @own_voice, camera: @camera, mark: @mark }
-  Snapshot { piece_number: @piece_number, finds: @hunt.finds, tipped: @hunt.tipped, place }
+  Snapshot {
+    piece_number: @piece_number,
+    finds: @hunt.finds,
+    tipped: @hunt.tipped,
+    misses: @hunt.misses,
+    place,
+  }
 }
 
 // Returns none if play couldn't have produced the snapshot.
@@ -183,7 +189,7 @@ pub fn App.resume(saved: Snapshot) -> App? {
   fresh = App.new(saved.piece_number)
   if not saved.could_be_played(fresh.hunt.piece, fresh.sightings) { return none }
 
-  hunt = Hunt.resume(fresh.hunt.piece, fresh.hunt.tune, saved.finds, saved.tipped)
+  hunt = Hunt.resume(fresh.hunt.piece, fresh.hunt.tune, saved.finds, saved.tipped, saved.misses)
   Place { cursor, own_voice, camera, mark } = saved.place
   App { ..fresh, hunt, cursor, own_voice, camera, mark, notice: :welcome_back }
 }

@@ -9,6 +9,9 @@ pub const opening_find = " lllllll "
 // In piece 105, these find the opening tune for 10 points, and after a tip, a quick one for 7.
 pub const two_finds = " lllllll thhhh lllllll "
 
+// These claim the cursor's note and the next, which are never a sighting's ends.
+pub const guess = " l "
+
 pub fn sample_tune() -> Tune {
   tune.from_parts([0, 4, 5, 4, 3, 2, 3, 1], [2, 3, 1, 1, 1, 2, 2, 4])
 }

@@ -1,20 +1,22 @@
 // The player's claims, and her score.
 import ./disguise { worth }
+import ./miss { Miss, full_cost, total_cost }
 import ./piece { Note, Piece }
 import ./sighting { Sighting, is_sighting }
 import ./tune { Form, Position, Tune }
 
-pub type Verdict =
-  | found(Sighting)
-  | already_found(Sighting)
+pub type Refusal =
   | near_miss(Position)  // The ends suit the tune, but the note at this position doesn't.
   | not_the_tune
+
+pub type Verdict = found(Sighting) | already_found(Sighting) | missed(Refusal, cost: Int)
 
 pub type Hunt {
   pub readonly piece: Piece,
   pub readonly tune: Tune,
   pub readonly finds: List<Sighting> = [],  // in the order that she found them
   pub readonly tipped: List<Sighting> = [],
+  pub readonly misses: List<Miss> = [],  // in the order that she made them
 }
   claim every find in @finds { is_sighting(find.notes, @piece, @tune, find.form) }
 
@@ -40,11 +42,12 @@ pub fn Hunt.resume(
   tune: Tune,
   take finds: List<Sighting>,
   take tipped: List<Sighting>,
+  take misses: List<Miss>,
 ) -> Hunt {
   proved require every find in finds { is_sighting(find.notes, piece, tune, find.form) }
   proved require finds.all_distinct(find => find.notes)
 
-  Hunt { piece, tune, finds, tipped }
+  Hunt { piece, tune, finds, tipped, misses }
 }
 
 // A sighting that she was tipped off about is worth half as much.
@@ -52,19 +55,27 @@ pub spec fn earned(find: Sighting, tipped: [Sighting]) -> Int {
   if tipped.has(find) { worth(find) / 2 } else { worth(find) }
 }
 
+fn points_for(find: Sighting, tipped: [Sighting]) -> Int {
+  if tipped.has(find) { disguise.points(find) / 2 } else { disguise.points(find) }
+}
+
+pub fn total_points(finds: [Sighting], tipped: [Sighting]) -> Int {
+  finds.sum(find => points_for(find, tipped))
+}
+
 pub fn Hunt.points(self, find: Sighting) -> Int {
   claim result > 0
   claim result == earned(find, @tipped)
 
-  if @tipped.has(find) { disguise.points(find) / 2 } else { disguise.points(find) }
+  points_for(find, @tipped)
 }
 
 pub spec fn Hunt.earnings(self) -> Int { @finds.sum(find => earned(find, @tipped)) }
 
 pub fn Hunt.score(self) -> Int {
-  claim result == @earnings()
+  claim result == @earnings() - @misses.sum(miss => miss.cost)
 
-  @finds.sum(find => @points(find))
+  total_points(@finds, @tipped) - total_cost(@misses)
 }
 
 pub fn Hunt.tip_off(edit self, hidden: Sighting) {
@@ -109,7 +120,7 @@ pub fn Hunt.judge(edit self, a: Note, b: Note) -> Verdict {
 
   claim @piece == old @piece and @tune == old @tune and @tipped == old @tipped
 
-  // Only a new find changes anything, and no find is ever lost.
+  // Only a new find changes her finds, and none is ever lost.
   claim if result is :found(find) {
     @finds == old @finds + [find] and has_ends(find.notes, a, b)
   } else {
@@ -139,11 +150,21 @@ pub fn Hunt.judge(edit self, a: Note, b: Note) -> Verdict {
   }
 
   find = sighting.between(@piece, @tune, first, last) else {
-    wrong = sighting.near_miss(@piece, @tune, first, last) else return :not_the_tune
-    return :near_miss(wrong)
+    cost = @charge(a, b)
+    wrong = sighting.near_miss(@piece, @tune, first, last) else return :missed(:not_the_tune, cost)
+    return :missed(:near_miss(wrong), cost)
   }
 
   if @has_found(find.notes) { return :already_found(find) }
   @finds.push(find)
   :found(find)
+}
+
+// Returns what a miss between these notes has cost her.
+fn Hunt.charge(edit self, a: Note, b: Note) -> Int {
+  if a == b or @misses.any(miss => miss.is_between(a, b)) { return 0 }
+
+  cost = min(full_cost, @score())
+  if cost > 0 { @misses.push(Miss { from: a, to: b, cost }) }
+  cost
 }

@@ -15,7 +15,7 @@ pub fn warning(app: App) -> Text {
 pub fn summary(app: App) -> Text {
   found = app.hunt.finds.size
   count = if app.is_complete() { "All {found}" } else { "{found} of {app.sightings.size}" }
-  "{count} found, {app.hunt.score()} points"
+  "{count} found, {app.hunt.score().with_noun("point")}"
 }
 
 // The map shows the whole piece, with the part that's on the screen and a diamond for each find.

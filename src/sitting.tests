@@ -4,7 +4,7 @@ import server/scenarios {
   CommandResult, HostProcess, becomes_true, main_host, read_file, run_command, start_command,
   write_file,
 }
-import ./helpers { after_finds, opening_find, two_finds }
+import ./helpers { after_finds, guess, opening_find, two_finds }
 import ./main
 
 const saves_folder: Path = "/home/ann/.hidden-tune"
@@ -51,6 +51,20 @@ test "a hunt comes back with the same view and its finds lit, and they don't sco
     expect frame(second).runs()[..22] == left[..22]
     press(second, " hhhhhhh ", "Found before: quickened ×2")
     press(second, "", "2 of 24 found, 17 points")
+  })
+}
+
+test "misses are taken off each score that's printed, and their pairs are free when she's back"
+    with scenarios {
+  (keys, summary) = each(
+    ("{opening_find}{guess} h ", "1 of 24 found, 8 points."),
+    ("{two_finds}{guess.repeat(8)}h", "2 of 24 found, 1 point."),
+  )
+
+  on_a_machine(() => {
+    expect play("--piece 105", "{keys}q", "Piece 105: {summary}").wait_for_exit(1s) == 0
+    expect listed() == ["Piece 105: {summary}"]
+    press(play("", "", "Welcome back: {summary}"), "{guess}q", "Piece 105: {summary}")
   })
 }
 
@@ -292,7 +306,9 @@ test "whatever fails, she comes back to all that the screen showed without Not s
     scenarios.power_loss()
     saved = main_host().run_function(() => saves.load(saves_folder, 105) catch e { panic("{e}") })
     hunt = saved?.hunt else panic("the hunt is gone")
-    expect hunt.score() == 17 or (hunt.score() == 10 and not has_found)
+    expect hunt.score() == 17
+      or (hunt.score() == 10 and not has_found)
+      or (hunt.score() == 8 and not was_tipped and not has_found)  // With no tip, those keys miss.
     expect hunt.tipped.size == 1 or not was_tipped
   })
 }

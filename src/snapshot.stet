@@ -2,6 +2,7 @@
 import ./camera { Camera }
 import ./cursor { Cursor }
 import ./hunt { earned }
+import ./miss { Miss }
 import ./piece { Note, Piece, Voice, total_ticks }
 import ./sighting { Sighting }
 
@@ -11,6 +12,7 @@ pub data Snapshot {
   piece_number: u32,
   finds: List<Sighting>,  // in the order that she found them
   tipped: List<Sighting>,
+  misses: List<Miss> = [],  // in the order that she made them
   place: Place,
 }
 

@@ -2,11 +2,19 @@
 import extra/tui { Frame }
 import ./app { App, Notice }
 import ./disguise
+import ./hunt { Refusal }
 import ./palette { bright, ink }
 import ./piece { pitch_name, ticks_per_bar }
 import ./progress
 
 pub const quit_question = "You may lose your latest finds and tips. Press q again to quit."
+
+fn refusal_text(refusal: Refusal) -> Text {
+  match refusal {
+    :near_miss(position) => "Close! The ends fit, but note {position + 1} is wrong."
+    :not_the_tune => "That isn't the tune. Mark the first and the last of its eight notes."
+  }
+}
 
 // Returns none if the usual line says enough.
 fn notice_text(notice: Notice, app: App, columns: Int) -> Text? {
@@ -20,9 +28,8 @@ fn notice_text(notice: Notice, app: App, columns: Int) -> Text? {
       points + disguise.name_within(find, columns - points.size)
     }
     :verdict(:already_found(find)) => "Found before: {disguise.name(find)}"
-    :verdict(:near_miss(position)) => "Close! The ends fit, but note {position + 1} is wrong."
-    :verdict(:not_the_tune) =>
-      "That isn't the tune. Mark the first and the last of its eight notes."
+    :verdict(:missed(refusal, 0)) => refusal_text(refusal)
+    :verdict(:missed(refusal, cost)) => "-{cost} {refusal_text(refusal)}"
     :tip(hidden) => "The cursor is in one: {disguise.name(hidden)}"
     :revisit(_) => none
     :nothing_left => "There's nothing left to find. Bravo!"

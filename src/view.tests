@@ -3,7 +3,7 @@
 import colors { ColorSupport }
 import ./composer
 import ./disguise
-import ./helpers { two_finds, walk_to }
+import ./helpers { guess, opening_find, two_finds, walk_to }
 import ./piece { Note }
 import ./roll
 import ./screen_reader
@@ -321,13 +321,17 @@ test "on screens of other sizes too, the keys show each planted tune whole with 
 
 // With only a few sightings in play, one is often claimed twice, or claimed after its tip.
 type Early = Int where 0 <= it < 4
-type Move = find(Early) | tip | wander(u8) | resize(u8, u8) | wait
+type Move = find(Early) | miss(Early, is_backward: Bool) | tip | wander(u8) | resize(u8, u8) | wait
 type Moves = List<Move> where it.size <= 24
 
-test "whatever she does, the title agrees with a plain tally of her finds" (moves: Moves) {
+test "whatever she does, the title agrees with a plain tally of her finds and misses" (
+  moves: Moves,
+) {
   set_time_limit(120s)
   var game = Game.new(), claimed = List<Sighting>(), tipped = List<Sighting>(), points = 0
+  var paid_for = List<Set<Note>>()
   for move in moves {
+    var missed = Set<Note>()
     match move {
       :find(index) => {
         found = copy game.app.sightings[index]
@@ -343,6 +347,15 @@ test "whatever she does, the title agrees with a plain tally of her finds" (move
 
         claimed.push_unique(found)
       }
+      :miss(index, is_backward) => {
+        ends = copy game.app.sightings[0].notes[index..index + 2]
+        _ = game.press("\x7f+++++++")
+        for end in if is_backward { ends.reversed() } else { ends } {
+          game.go_to(end)
+          _ = game.press(" ")
+          missed.add(end)
+        }
+      }
       :tip => {
         _ = game.press("t")
         some(:tip(hidden)) = copy game.app.notice else panic("there's no tip")
@@ -351,7 +364,9 @@ test "whatever she does, the title agrees with a plain tally of her finds" (move
       :wander(choice) => {
         miss = "\x7f+++++++ l "  // Two neighboring notes are never a sighting's ends.
         keys = ["h", "j", "k", "l", "[", "]", "g", "G", "+", "-", "?t", "x", "\x7f ", miss]
+        from = game.app.cursor.note
         _ = game.press(keys[choice % keys.size])
+        if keys[choice % keys.size] == miss { missed.extend([from, game.app.cursor.note]) }
       }
       :resize(columns, rows) => for size in [
         (40, 10),
@@ -363,10 +378,13 @@ test "whatever she does, the title agrees with a plain tally of her finds" (move
       :wait => game.session.advance(lighting_beat)
     }
 
-    expect game.press("")
-      .text()
-      .lines()[0]
-      .ends_with(" {claimed.size} of 24 found, {points} points")
+    if missed.size == 2 and points > 0 and not paid_for.has(missed) {
+      points = max(points - 2, 0)
+      paid_for.push(missed)
+    }
+
+    score = if points == 1 { "1 point" } else { "{points} points" }
+    expect game.press("").text().lines()[0].ends_with(" {claimed.size} of 24 found, {score}")
     expect game.app.hunt.finds == claimed
     expect (game.saved?.finds else []) == claimed
     expect Set.of(game.saved?.tipped else []) == Set.of(tipped)
@@ -724,4 +742,56 @@ test "on a screen of the same size, a resumed hunt keeps a view with the cursor 
   }
 
   expect back.press("").text().lines()[..14] == before.lines()[..14]
+}
+
+const not_the_tune = "That isn't the tune. Mark the first and the last of its eight notes."
+
+// Returns the status line after these keys, and the score in the title.
+fn Game.answer(edit self, keys: Str) -> (Text, Text) {
+  screen = @press(keys).text()
+  lines = screen.lines()
+  score = lines[0].cut_text("found, ").1 else panic("the title has no score")
+  (lines[lines.size - 2].trim_end(), score)
+}
+
+test "a miss costs 2 points, which the smallest screen says whole, and then its pair is free" {
+  var game = Game.new((72, 16), 105)
+  expect game.answer(opening_find + guess) == ("-2 {not_the_tune}", "8 points")
+  expect game.press("").text().contains("1 of 24 found, 8 points")
+  expect game.answer(" h ") == (not_the_tune, "8 points")
+}
+
+test "falling for a decoy costs 2 points" {
+  var game = Game.new((72, 16), 105)
+  _ = game.press(opening_find)
+  tenor = game.app.hunt.piece.line(:tenor)
+  game.go_to(
+    tenor.first_where(note => note.start == 28 * piece.ticks_per_bar)
+      else panic("piece 105 has changed")
+  )
+  expect game.answer(" ").0.starts_with("tenor G3, bar 29 ")
+  expect game.answer("lllllll ") == ("-2 Close! The ends fit, but note 5 is wrong.", "8 points")
+}
+
+test "a miss with no points is free and forgotten" {
+  var game = Game.new((72, 16), 105)
+  expect game.answer(guess) == (not_the_tune, "0 points")
+  expect game.answer("h{opening_find}").1 == "10 points"
+  expect game.answer(home + guess) == ("-2 {not_the_tune}", "8 points")
+}
+
+test "a miss takes her last point, and she owes nothing for the next" {
+  var game = Game.new((72, 16), 105)
+  expect game.answer(two_finds).1 == "17 points"
+  expect game.press(guess.repeat(8)).text().lines()[0].ends_with(" 2 of 24 found, 1 point")
+  expect game.answer(guess) == ("-1 {not_the_tune}", "0 points")
+  expect game.answer(guess) == (not_the_tune, "0 points")
+  expect game.answer("thhhh{opening_find}")
+    == ("+10 upside down, quickened ×2, in the alto", "10 points")
+}
+
+test "marking one note twice, taking a mark back and claiming a find again aren't misses" {
+  var game = Game.new((72, 16), 105)
+  for keys in [opening_find, "  ", " \x1b"] { expect game.answer(keys).1 == "10 points" }
+  expect game.answer(" hhhhhhh ") == ("Found before: plain", "10 points")
 }
