@@ -50,7 +50,7 @@ pub type App {
   pub readonly mark: Note? = none,  // one end of the passage that she's about to claim
   pub readonly notice: Notice? = :welcome,
   pub readonly logbook_row: Size? = none,  // the chosen one, while the logbook is open
-  pub readonly is_unsaved: Bool = false,   // She'd lose a find or a tip if the game ended now.
+  pub readonly is_unsaved: Bool = false,   // Ending now would lose a find, a tip or a miss.
   pub readonly has_quit: Bool = false,
   pub readonly notes_to_light: Size = 0,  // The newest find lights up a note at a time.
 }
@@ -338,7 +338,8 @@ fn App.mark_note(edit self) {
 
   // allow(slow-guard): It looks through two lanes, once for each claim.
   verdict = @hunt.judge(other_end, @cursor.note)
-  if verdict is :found(_) { (@notes_to_light, @is_unsaved) = (note_count, true) }
+  if verdict is :found(_) { @notes_to_light = note_count }
+  if verdict.changes_score() { @is_unsaved = true }
   @notice = :verdict(verdict)
 }
 

@@ -1,5 +1,5 @@
 // What the tests of several modules share.
-import ./app { App }
+import ./app { Action, App }
 import ./piece { Note, Piece }
 import ./tune { Tune }
 
@@ -58,5 +58,12 @@ pub fn claim_sighting(edit app: App, index: Int) {
   for end in [app.sightings[index].first(), app.sightings[index].last()] {
     walk_to(edit app, end)
     app.act(:mark)
+  }
+}
+
+// Each claims the cursor's note and the next.
+pub fn make_guesses(edit app: App, count: Size) {
+  for _ in 0..count {
+    for action in [Action.mark, :next_note, :mark] { app.act(action) }
   }
 }

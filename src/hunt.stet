@@ -11,6 +11,14 @@ pub type Refusal =
 
 pub type Verdict = found(Sighting) | already_found(Sighting) | missed(Refusal, cost: Int)
 
+pub fn Verdict.changes_score(self) -> Bool {
+  match self {
+    :found(_) => true
+    :already_found(_) => false
+    :missed(_, cost) => cost > 0
+  }
+}
+
 pub type Hunt {
   pub readonly piece: Piece,
   pub readonly tune: Tune,

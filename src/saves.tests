@@ -1,6 +1,6 @@
 import file_details
 import system { FakeDisk }
-import ./helpers { after_finds, claim_sighting }
+import ./helpers { after_finds, claim_sighting, make_guesses }
 
 with Fs, Disk, FileInfo, FileControl = FakeDisk.new()
 
@@ -14,6 +14,7 @@ test "a hunt is loaded as it was stored, and can be stored again as it grows" {
     expect load(".", 105)?.snapshot() == app.snapshot()
     app.act(:tip)
     claim_sighting(edit app, 0)
+    make_guesses(edit app, 2)
     app.act(:mark)
   }
 }
@@ -68,6 +69,39 @@ test "a save never erases a saved find or tip, or halves a saved find" {
   store(".", first.snapshot())
   expect store(".", second.snapshot()) fails OtherHunt { .. }
   expect load(".", 105)?.hunt == first.hunt
+}
+
+test "a save never erases a saved miss" {
+  var saved = after_finds(105, [0]), other = after_finds(105, [0])
+  make_guesses(edit saved, 1)
+  other.act(:next_note)
+  make_guesses(edit other, each(0..3))
+
+  store(".", saved.snapshot())
+  expect store(".", other.snapshot()) fails OtherHunt { .. }
+  expect load(".", 105)?.hunt == saved.hunt
+}
+
+test "a hunt that was saved before misses had a cost opens with none, and can go on" {
+  Fs.files[file] = concat([
+    `{"saved_at":1799373978763353,"hunt":{"piece_number":105,"finds":[{"form":"upright","notes":[`,
+    `{"voice":"alto","pitch":22,"start":0,"length":8},`,
+    `{"voice":"alto","pitch":19,"start":8,"length":4},`,
+    `{"voice":"alto","pitch":21,"start":12,"length":4},`,
+    `{"voice":"alto","pitch":22,"start":16,"length":16},`,
+    `{"voice":"alto","pitch":21,"start":32,"length":8},`,
+    `{"voice":"alto","pitch":19,"start":40,"length":4},`,
+    `{"voice":"alto","pitch":18,"start":44,"length":4},`,
+    `{"voice":"alto","pitch":17,"start":48,"length":16}]}],"tipped":[],`,
+    `"place":{"cursor":{"note":{"voice":"alto","pitch":17,"start":48,"length":16},"tick":48},`,
+    `"own_voice":"alto","camera":{"zoom":"sixteenth","left":0,"columns":77}}}}`,
+  ])
+
+  var app = load(".", 105) else panic("it wasn't loaded")
+  expect app.hunt == after_finds(105, [0]).hunt
+  make_guesses(edit app, 1)
+  store(".", app.snapshot())
+  expect load(".", 105)?.hunt.score() == 8
 }
 
 test "other things in the folder aren't taken for hunts" {

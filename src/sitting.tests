@@ -5,6 +5,7 @@ import server/scenarios {
   write_file,
 }
 import ./helpers { after_finds, guess, opening_find, two_finds }
+import ./hunt { Hunt }
 import ./main
 
 const saves_folder: Path = "/home/ann/.hidden-tune"
@@ -117,6 +118,17 @@ test "a tip outlasts a kill, and still halves its points" with scenarios {
     _ = first.wait_for_exit(1s)
     second = play("--piece 105", "", "Welcome back: 0 of 24 found, 0 points.")
     press(second, "hhhh{opening_find}", "+5 plain, in the alto")
+  })
+}
+
+test "a miss outlasts a kill, and its pair stays free" with scenarios {
+  on_a_machine(() => {
+    first = play("--piece 105", opening_find + guess, "-2 That isn't the tune")
+    first.signal(:kill)
+    _ = first.wait_for_exit(1s)
+    second = play("--piece 105", "", "Welcome back: 1 of 24 found, 8 points.")
+    press(second, " h ", "\nThat isn't the tune")
+    press(second, "", "1 of 24 found, 8 points")
   })
 }
 
@@ -303,14 +315,35 @@ test "whatever fails, she comes back to all that the screen showed without Not s
       _ = game.wait_for_exit(1h)
     })
 
-    scenarios.power_loss()
-    saved = main_host().run_function(() => saves.load(saves_folder, 105) catch e { panic("{e}") })
-    hunt = saved?.hunt else panic("the hunt is gone")
+    hunt = hunt_after_power_loss()
     expect hunt.score() == 17
       or (hunt.score() == 10 and not has_found)
       or (hunt.score() == 8 and not was_tipped and not has_found)  // With no tip, those keys miss.
     expect hunt.tipped.size == 1 or not was_tipped
   })
+}
+
+test "whatever fails, a miss that the screen showed without Not saved is kept" with scenarios {
+  set_time_limit(120s)
+  on_a_machine(() => {
+    quit(play("--piece 105", "{opening_find} l", "Now mark"))
+    var has_missed = false
+    simulate(() => {
+      game = start_command("--piece 105", has_terminal: true)
+      has_missed = shows_as_saved(game, " ", "-2 That isn't the tune")
+      game.type_text("\x03")
+      _ = game.wait_for_exit(1h)
+    })
+
+    score = hunt_after_power_loss().score()
+    expect score == 8 or (score == 10 and not has_missed)
+  })
+}
+
+fn hunt_after_power_loss() -> Hunt {
+  scenarios.power_loss()
+  saved = main_host().run_function(() => saves.load(saves_folder, 105) catch e { panic("{e}") })
+  saved?.hunt else panic("the hunt is gone")
 }
 
 fn shows_as_saved(game: HostProcess, keys: Str, text: Str) -> Bool {

@@ -51,6 +51,7 @@ pub fn Snapshot.continues(self, earlier: Snapshot) -> Bool {
   }
 
   earlier.finds == @finds.first_items(earlier.finds.size)
+    and earlier.misses == @misses.first_items(earlier.misses.size)
     and earlier.tipped.all(shown => @tipped.has(shown))
     and earlier.finds.all(find => @tipped.has(find) == earlier.tipped.has(find))
 }

@@ -117,7 +117,8 @@ fn press(edit app: App, key: Key, mods: Mods, save: fn(Snapshot) -> Bool) {
     app.open_logbook()
   } else if action_with(key, mods) is some(action) {
     app.act(action)
-    if app.notice is some(:verdict(:found(_)) | :tip(_)) { app.save_with(save) }
+    has_new_score = app.notice is some(:verdict(verdict)) and verdict.changes_score()
+    if has_new_score or app.notice is some(:tip(_)) { app.save_with(save) }
   } else {
     app.dismiss_notice()
   }

@@ -388,6 +388,7 @@ test "whatever she does, the title agrees with a plain tally of her finds and mi
     expect game.app.hunt.finds == claimed
     expect (game.saved?.finds else []) == claimed
     expect Set.of(game.saved?.tipped else []) == Set.of(tipped)
+    expect (game.saved?.misses else []).map(miss => Set.of([miss.from, miss.to])) == paid_for
   }
 }
 
@@ -794,4 +795,14 @@ test "marking one note twice, taking a mark back and claiming a find again aren'
   var game = Game.new((72, 16), 105)
   for keys in [opening_find, "  ", " \x1b"] { expect game.answer(keys).1 == "10 points" }
   expect game.answer(" hhhhhhh ") == ("Found before: plain", "10 points")
+}
+
+test "if a miss can't be saved, the title says so and q asks, unless the miss was free" {
+  (keys, is_charged) = each((guess, true), (" h ", false))
+  var game = Game.new()
+  _ = game.press(opening_find + guess)
+  game.can_save = false
+  expect game.press(keys).text().contains("Not saved") == is_charged
+  _ = game.press("q")
+  expect game.session.has_quit() != is_charged
 }
