@@ -1,8 +1,8 @@
 // What's kept of a hunt between sittings. The piece isn't, since its number gives its notes.
 import ./camera { Camera }
 import ./cursor { Cursor }
-import ./hunt { earned }
-import ./miss { Miss }
+import ./hunt { earned, total_points }
+import ./miss { Miss, full_cost, total_cost }
 import ./piece { Note, Piece, Voice, total_ticks }
 import ./sighting { Sighting }
 
@@ -33,11 +33,37 @@ fn is_selection(chosen: [Sighting], sightings: [Sighting]) -> Bool {
   every at, found in chosen { sightings.has(found) and not chosen[..at].has(found) }
 }
 
+// Returns whether its notes are two of the piece's, which aren't a sighting's ends.
+fn would_be_refused(miss: Miss, piece: Piece, sightings: [Sighting]) -> Bool {
+  piece.has(miss.from)
+    and piece.has(miss.to)
+    and miss.from != miss.to
+    and not sightings.any(found => miss.is_between(found.first(), found.last()))
+}
+
+fn has_each_pair_once(misses: [Miss]) -> Bool {
+  every at, miss in misses {
+    not misses[..at].any(other => other.is_between(miss.from, miss.to))
+  }
+}
+
+// A miss costs less than in full only if it takes the last point of her finds until then.
+fn Snapshot.could_pay_for_misses(self) -> Bool {
+  total_cost(@misses) <= total_points(@finds, @tipped) and every at, miss in @misses {
+    miss.cost == full_cost or any count in 0..=@finds.size {
+      total_cost(@misses[..at + 1]) == total_points(@finds[..count], @tipped)
+    }
+  }
+}
+
 // `sightings` are all that the piece has.
 pub fn Snapshot.could_be_played(self, piece: Piece, sightings: [Sighting]) -> Bool {
   @has_begun()
     and is_selection(@finds, sightings)
     and is_selection(@tipped, sightings)
+    and @could_pay_for_misses()
+    and @misses.all(miss => would_be_refused(miss, piece, sightings))
+    and has_each_pair_once(@misses)
     and @place.is_in(piece)
 }
 
