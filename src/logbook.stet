@@ -1,8 +1,9 @@
-// The page that counts what's still hidden, and lists her finds.
+// The page that counts what's still hidden, lists her finds and sums up her misses.
 import extra/tui { Frame }
 import ./app { App }
 import ./disguise { Kind }
 import ./hunt { Hunt }
+import ./miss { total_cost }
 import ./palette { bright, ink }
 import ./sighting { Sighting }
 
@@ -40,7 +41,16 @@ pub fn draw(edit frame: Frame, top: Int, rows: Size, app: App, chosen: Size) {
 
   heading = lines.size + 1
   frame.put(2, top + heading, in_columns("FOUND", "", "points"), ink(palette.quiet))
-  draw_finds(edit frame, top + heading + 1, rows - heading - 1, app.hunt, chosen)
+
+  // The list leaves a row below it for her misses.
+  list_top = top + heading + 1
+  list_rows = min(app.hunt.finds.size, rows - heading - 2)
+  draw_finds(edit frame, list_top, list_rows, app.hunt, chosen)
+
+  lost = total_cost(app.hunt.misses)
+  if lost > 0 {
+    frame.put(2, list_top + list_rows, "Lost on misses: {lost}", ink(palette.text))
+  }
 }
 
 fn draw_finds(edit frame: Frame, top: Int, rows: Size, hunt: Hunt, chosen: Size) {

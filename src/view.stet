@@ -146,16 +146,17 @@ fn draw(edit frame: Frame, app: App, has_color: Bool) {
     frame.put(0, row, " ".repeat(frame.columns), ink(palette.text))
   }
 
+  status_row = frame.rows - 2
   if app.notice == :help {
     draw_help(edit frame, app)
   } else if app.logbook_row is some(chosen) {
     progress.draw_title(edit frame, 0, app)
-    logbook.draw(edit frame, 2, frame.rows - 2 - rows_below_roll, app, chosen)
+    logbook.draw(edit frame, 2, status_row - 2, app, chosen)
   } else {
     draw_hunt(edit frame, app, has_color)
   }
 
-  status.draw(edit frame, frame.rows - 2, app)
+  status.draw(edit frame, status_row, app)
   keys = if app.logbook_row is none { key_line } else { logbook_key_line }
   frame.put(0, frame.rows - 1, keys, ink(palette.quiet))
 }

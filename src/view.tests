@@ -789,12 +789,18 @@ test "a miss takes her last point, and she owes nothing for the next" {
   expect game.answer(guess) == (not_the_tune, "0 points")
   expect game.answer("thhhh{opening_find}")
     == ("+10 upside down, quickened ×2, in the alto", "10 points")
+
+  page = game.press("f").text()
+  expect logbook_rows(page).map(row => row.trim_suffix(" tip").words().last()?.to_int())
+    == [10, 7, 10]
+  expect page.contains("  Lost on misses: 17\n")
 }
 
 test "marking one note twice, taking a mark back and claiming a find again aren't misses" {
   var game = Game.new((72, 16), 105)
   for keys in [opening_find, "  ", " \x1b"] { expect game.answer(keys).1 == "10 points" }
   expect game.answer(" hhhhhhh ") == ("Found before: plain", "10 points")
+  expect not game.press("f").text().contains("miss")
 }
 
 test "if a miss can't be saved, the title says so and q asks, unless the miss was free" {
@@ -805,4 +811,15 @@ test "if a miss can't be saved, the title says so and q asks, unless the miss wa
   expect game.press(keys).text().contains("Not saved") == is_charged
   _ = game.press("q")
   expect game.session.has_quit() != is_charged
+}
+
+test "on the smallest screen, the sum of her misses takes no row from a full logbook" {
+  var game = Game.new((72, 16), 105)
+  _ = game.press("+")
+  for found in copy game.app.sightings { game.mark_ends(found) }
+  _ = game.press("g{guess.repeat(3)}f")
+  for _ in 0..24 {
+    page = game.press("k").text()
+    expect logbook_rows(page).size == 7 and page.lines()[13].trim() == "Lost on misses: 6"
+  }
 }
