@@ -32,12 +32,14 @@ It needs a terminal of at least 72 by 16, and looks best with 256 colors and 24 
 
 If a scroll or a jump leaves your voice with no note on the screen, the cursor borrows another voice, which the status line names, until a later one brings yours back. An arrow key, a mark or a tip makes the cursor's voice your own.
 
-A find is worth 10 points, and 5 more for each of these: upside down, backward, at another speed, and shared. A miss costs nothing.
+A find is worth 10 points, and 5 more for each of these: upside down, backward, at another speed, and shared.
 
-The logbook counts what's still hidden, for free, and lists your finds. ↑ ↓ or k j choose one, Enter shows it whole and keeps your mark, and Esc or f goes back.
+A miss, which is a claim that's refused, costs 2 points. Your score never goes below 0, so with 1 point a miss costs 1, and with none it's free and forgotten. Once a pair of notes has cost you anything, it's free for the rest of the hunt, in either order. Claiming a find again, marking one note twice and taking a mark back aren't misses.
+
+The logbook counts what's still hidden, for free, lists your finds, and gives the sum that you've lost on misses. ↑ ↓ or k j choose one, Enter shows it whole and keeps your mark, and Esc or f goes back.
 
 ## Saved hunts
-Each piece has one saved hunt: your finds, your tips and your place. It's saved at each find or tip, and when you leave. Hunts live in .hidden-tune in your home folder, or in the folder that `--saves FOLDER` names, so use another folder to replay a piece. Piece 7's hunt is the file piece-7.hunt, and the empty .piece-7.lock beside it keeps a second game out while the piece is open.
+Each piece has one saved hunt: your finds, your tips, your misses and your place. It's saved at each find, tip or miss that costs you, and when you leave. Hunts live in .hidden-tune in your home folder, or in the folder that `--saves FOLDER` names, so use another folder to replay a piece. Piece 7's hunt is the file piece-7.hunt, and the empty .piece-7.lock beside it keeps a second game out while the piece is open.
 
 If a save fails, play goes on, the title says "Not saved", and q asks first. A damaged hunt is named on standard error and never changed, so move its file away to begin that piece again.
 

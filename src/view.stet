@@ -55,6 +55,7 @@ const help_lines = [
   "The tune hides all through the piece: at any pitch, upside down,",
   "backward, quickened, stretched, or passed between voices. Zoom in",
   "for the quick ones, and far out for the slow ones. Beware of fakes.",
+  "A miss costs 2 points, once per pair of notes. Your score stops at 0.",
   "Intervals are counted in scale steps: a minor third matches a major.",
   "",
   "← → or h l        the previous or next note",
@@ -178,5 +179,5 @@ fn draw_hunt(edit frame: Frame, app: App, has_color: Bool) {
 fn draw_help(edit frame: Frame, app: App) {
   frame.put(2, 0, "Find the Hidden Tune", palette.bright(palette.gold))
   frame.append(progress.warning(app), palette.bright(palette.mark))
-  for index, line in help_lines { frame.put(2, 2 + index, line, ink(palette.text)) }
+  for index, line in help_lines { frame.put(2, 1 + index, line, ink(palette.text)) }
 }

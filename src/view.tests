@@ -161,6 +161,10 @@ test "on the smallest screen, the help says how intervals are counted, and has a
   }
 }
 
+test "on the smallest screen, the help says what a miss costs" {
+  expect screen_after("?", (72, 16)).contains("A miss costs 2 points")
+}
+
 test "q quits at once if there's nothing to lose, and otherwise asks first" {
   var fresh = Game.new(), game = Game { ..Game.new(), can_save: false }
   _ = fresh.press(each("q", "tq", " lllllll q"))
