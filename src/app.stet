@@ -2,7 +2,7 @@
 import ./camera { Camera, Columns, Direction, Zoom }
 import ./composer
 import ./cursor { Cursor }
-import ./hunt { Hunt, Verdict, earned, has_ends }
+import ./hunt { Hunt, Verdict, earned, has_ends, is_wrong }
 import ./piece { Note, Voice, total_ticks }
 import ./roll
 import ./sighting { Sighting, is_sighting, lists_all }
@@ -76,14 +76,19 @@ pub type App {
   claim every method except [act, mark_note, give_tip] { @mark == old @mark }
   claim every method except [act, mark_note, give_tip, save_with] { @is_unsaved == old @is_unsaved }
 
-// The score and the finds are as they were, unless she's told of a new find, which adds its points.
-spec fn App.scores_only_a_new_find(self, before: Hunt) -> Bool {
+// The score and the finds are as they were, unless she's told of a new find, which adds its points,
+// or of a miss, which takes off the cost that she's told.
+spec fn App.scores_as_told(self, before: Hunt) -> Bool {
   if @notice is some(:verdict(:found(find))) {
     not before.finds.any(other => other.notes == find.notes)
       and @hunt.finds == before.finds + [find]
       and @hunt.earnings() == before.earnings() + earned(find, before.tipped)
+      and @hunt.misses == before.misses
   } else {
-    @hunt.finds == before.finds and @hunt.earnings() == before.earnings()
+    cost = if @notice is some(:verdict(:missed(_, told))) { told } else { 0 }
+    @hunt.finds == before.finds
+      and @hunt.earnings() == before.earnings()
+      and @hunt.balance() == before.balance() - cost
   }
 }
 
@@ -97,6 +102,17 @@ spec fn App.has_judged(self, mark: Note?, note: Note) -> Bool {
         @hunt.finds.any(find => find.notes == found.notes)
       }
     }
+}
+
+// A second mark on another note always gets a verdict, which is a miss just if the pair is wrong.
+spec fn App.has_charged(self, before: Hunt, mark: Note?, note: Note) -> Bool {
+  if mark is some(other_end) and other_end != note {
+    @notice is some(:verdict(verdict))
+      and (verdict is :missed(_, _)) == is_wrong(other_end, note, before.piece, before.tune)
+      and @hunt.has_charged(before, other_end, note, verdict)
+  } else {
+    @hunt.misses == before.misses
+  }
 }
 
 // She's shown a sighting that's still hidden, and only its points are halved, unless none is left.
@@ -189,6 +205,11 @@ pub fn App.resume(saved: Snapshot) -> App? {
   fresh = App.new(saved.piece_number)
   if not saved.could_be_played(fresh.hunt.piece, fresh.sightings) { return none }
 
+  prove every find in saved.finds { fresh.sightings.has(find) }
+  prove every miss in saved.misses {
+    is_wrong(miss.from, miss.to, fresh.hunt.piece, fresh.hunt.tune)
+  }
+
   hunt = Hunt.resume(fresh.hunt.piece, fresh.hunt.tune, saved.finds, saved.tipped, saved.misses)
   Place { cursor, own_voice, camera, mark } = saved.place
   App { ..fresh, hunt, cursor, own_voice, camera, mark, notice: :welcome_back }
@@ -251,11 +272,12 @@ pub fn App.resize(edit self, columns: Columns) {
 }
 
 pub fn App.act(edit self, action: Action) {
-  claim @scores_only_a_new_find(old @hunt)
+  claim @scores_as_told(old @hunt)
   claim if action is :mark {
     @has_judged(old @mark, old @cursor.note)
+      and @has_charged(old @hunt, old @mark, old @cursor.note)
   } else {
-    @hunt.finds == old @hunt.finds
+    @hunt.finds == old @hunt.finds and @hunt.misses == old @hunt.misses
   }
 
   // A first mark is on the cursor's note, and stays there however she moves, scrolls or zooms.
@@ -288,9 +310,8 @@ pub fn App.act(edit self, action: Action) {
   claim if action is :to_start { @shows_start() and @shows_cursor() }
   claim if action is :to_end { @shows_end() and @shows_cursor() }
 
-  // Each new find or tip is unsaved at first, and one stray key can't lose it.
-  claim @is_unsaved
-    == (old @is_unsaved or @hunt.finds != old @hunt.finds or @hunt.tipped != old @hunt.tipped)
+  // Each new find, tip or miss is unsaved at first, and one stray key can't lose it.
+  claim @is_unsaved == (old @is_unsaved or @hunt != old @hunt)
   claim @has_quit
     == (old @has_quit or (action is :quit and (not @is_unsaved or old @notice == :confirm_quit)))
 
@@ -325,8 +346,10 @@ pub fn App.act(edit self, action: Action) {
 // A second mark claims the passage, unless it's on the same note, which takes the first one back.
 fn App.mark_note(edit self) {
   proved require @notice is none
-  claim @scores_only_a_new_find(old @hunt) and @hunt.tipped == old @hunt.tipped
+  claim @scores_as_told(old @hunt) and @hunt.tipped == old @hunt.tipped
   claim @has_judged(old @mark, old @cursor.note)
+  claim @has_charged(old @hunt, old @mark, old @cursor.note)
+  claim @is_unsaved == (old @is_unsaved or @hunt != old @hunt)
   claim if old @mark is none { @mark == old @cursor.note } else { @mark is none }
 
   other_end = @mark.take() else {
@@ -351,6 +374,7 @@ fn distance(cursor: Cursor, found: Sighting) -> (Bool, Int) {
 // Shows the whole of the nearest sighting that's still hidden, with the cursor in the middle of it.
 fn App.give_tip(edit self) {
   claim @hunt.finds == old @hunt.finds and @hunt.earnings() == old @hunt.earnings()
+  claim @hunt.misses == old @hunt.misses
   claim @has_tipped(old @hunt)
   claim @tip_stays_with(old @cursor.note, old @hunt)
   claim if @notice is some(:tip(_)) { @mark is none } else { @mark == old @mark }

@@ -1,6 +1,6 @@
 // The player's claims, and her score.
 import ./disguise { worth }
-import ./miss { Miss, full_cost, total_cost }
+import ./miss { Miss, full_cost, lost_on, total_cost }
 import ./piece { Note, Piece }
 import ./sighting { Sighting, is_sighting }
 import ./tune { Form, Position, Tune }
@@ -33,14 +33,50 @@ pub type Hunt {
     every earlier in 0..later { @finds[earlier].notes != @finds[later].notes }
   }
 
+  claim @balance() >= 0
+  claim charges_no_pair_twice(@misses)
+  claim every miss in @misses { is_wrong(miss.from, miss.to, @piece, @tune) }
+  claim costs_less_only_at_zero(@misses, @finds, @tipped)
+
   claim every method { @keeps(old self) }
 
-// The piece and the tune are the same, and each of her finds is still there, in its place.
+pub spec fn has_pair(miss: Miss, a: Note, b: Note) -> Bool {
+  (miss.from, miss.to) == (a, b) or (miss.from, miss.to) == (b, a)
+}
+
+pub spec fn charges_no_pair_twice(misses: [Miss]) -> Bool {
+  every later, miss in misses {
+    every earlier in 0..later { not has_pair(misses[earlier], miss.from, miss.to) }
+  }
+}
+
+// These are two notes of the piece, and aren't the ends of any real sighting.
+pub spec fn is_wrong(a: Note, b: Note, piece: Piece, tune: Tune) -> Bool {
+  piece.has(a) and piece.has(b) and a != b and every found: Sighting {
+    if is_sighting(found.notes, piece, tune, found.form) { not has_ends(found.notes, a, b) }
+  }
+}
+
+// A miss that cost less than 2 left nothing of the finds that she had then.
+pub spec fn costs_less_only_at_zero(misses: [Miss], finds: [Sighting], tipped: [Sighting]) -> Bool {
+  every at, miss in misses {
+    miss.cost == 2 or had_earned(lost_on(misses[..at + 1]), finds, tipped)
+  }
+}
+
+pub spec fn had_earned(points: Int, finds: [Sighting], tipped: [Sighting]) -> Bool {
+  opaque
+  any count in 0..=finds.size { earned_by(finds[..count], tipped) == points }
+}
+
+// The piece and the tune are the same, and each find and miss is still there, in its place.
 pub spec fn Hunt.keeps(self, before: Hunt) -> Bool {
   @piece == before.piece
     and @tune == before.tune
     and before.finds.size <= @finds.size
     and @finds[..before.finds.size] == before.finds
+    and before.misses.size <= @misses.size
+    and @misses[..before.misses.size] == before.misses
 }
 
 pub fn Hunt.new(take piece: Piece, tune: Tune) -> Hunt { Hunt { piece, tune } }
@@ -54,6 +90,10 @@ pub fn Hunt.resume(
 ) -> Hunt {
   proved require every find in finds { is_sighting(find.notes, piece, tune, find.form) }
   proved require finds.all_distinct(find => find.notes)
+  proved require lost_on(misses) <= earned_by(finds, tipped)
+  proved require charges_no_pair_twice(misses)
+  proved require every miss in misses { is_wrong(miss.from, miss.to, piece, tune) }
+  proved require costs_less_only_at_zero(misses, finds, tipped)
 
   Hunt { piece, tune, finds, tipped, misses }
 }
@@ -63,11 +103,19 @@ pub spec fn earned(find: Sighting, tipped: [Sighting]) -> Int {
   if tipped.has(find) { worth(find) / 2 } else { worth(find) }
 }
 
+pub spec fn earned_by(finds: [Sighting], tipped: [Sighting]) -> Int {
+  finds.sum(find => earned(find, tipped))
+}
+
 fn points_for(find: Sighting, tipped: [Sighting]) -> Int {
+  claim result == earned(find, tipped)
+
   if tipped.has(find) { disguise.points(find) / 2 } else { disguise.points(find) }
 }
 
 pub fn total_points(finds: [Sighting], tipped: [Sighting]) -> Int {
+  claim result == earned_by(finds, tipped)
+
   finds.sum(find => points_for(find, tipped))
 }
 
@@ -78,24 +126,34 @@ pub fn Hunt.points(self, find: Sighting) -> Int {
   points_for(find, @tipped)
 }
 
-pub spec fn Hunt.earnings(self) -> Int { @finds.sum(find => earned(find, @tipped)) }
+pub spec fn Hunt.earnings(self) -> Int { earned_by(@finds, @tipped) }
+
+pub spec fn Hunt.balance(self) -> Int { @earnings() - lost_on(@misses) }
 
 pub fn Hunt.score(self) -> Int {
-  claim result == @earnings() - @misses.sum(miss => miss.cost)
+  claim result == @balance() and result >= 0
 
   total_points(@finds, @tipped) - total_cost(@misses)
 }
 
 pub fn Hunt.tip_off(edit self, hidden: Sighting) {
   proved require not @has_found(hidden.notes)
-  claim @finds == old @finds and @earnings() == old @earnings()
+  claim @finds == old @finds and @misses == old @misses and @earnings() == old @earnings()
   claim every other: Sighting {
     @tipped.has(other) == (other == hidden or (old @tipped).has(other))
   }
 
   claim if (old @tipped).all_distinct(shown => shown) { @tipped.all_distinct(shown => shown) }
 
+  spec before = @tipped
   @tipped.push_unique(hidden)
+
+  // The tip is for none of her finds, so every total along the way is as it was.
+  prove every count in 0..=@finds.size {
+    earned_by(@finds[..count], @tipped) == earned_by(@finds[..count], before)
+  } by {
+    sum_same(@finds[..count], find => earned(find, @tipped), find => earned(find, before))
+  }
 }
 
 pub fn Hunt.has_found(self, notes: [Note]) -> Bool { @finds.any(find => find.notes == notes) }
@@ -122,6 +180,18 @@ pub spec fn has_ends(notes: [Note], a: Note, b: Note) -> Bool {
   notes.size == 8 and ((notes[0] == a and notes[7] == b) or (notes[0] == b and notes[7] == a))
 }
 
+// Only a miss costs her anything: 2 points or all that she has, unless she has paid for its pair.
+pub spec fn Hunt.has_charged(self, before: Hunt, a: Note, b: Note, verdict: Verdict) -> Bool {
+  :missed(_, cost) = verdict else return @misses == before.misses
+  is_free = a == b or before.misses.any(miss => has_pair(miss, a, b))
+  cost == (if is_free { 0 } else { min(2, before.balance()) })
+    and if cost > 0 {
+      @misses == before.misses + [Miss { from: a, to: b, cost }]
+    } else {
+      @misses == before.misses
+    }
+}
+
 // Judges the passage between two marked notes, which may be given in either order.
 pub fn Hunt.judge(edit self, a: Note, b: Note) -> Verdict {
   require @piece.has(a), @piece.has(b)
@@ -140,6 +210,9 @@ pub fn Hunt.judge(edit self, a: Note, b: Note) -> Verdict {
   } else {
     @earnings() == old @earnings()
   }
+
+  claim @has_charged(old self, a, b, result)
+  claim if a != b { (result is :missed(_, _)) == is_wrong(a, b, @piece, @tune) }
 
   // A true sighting is always among the finds afterward.
   claim every form: Form, notes: List<Note> {
@@ -170,6 +243,9 @@ pub fn Hunt.judge(edit self, a: Note, b: Note) -> Verdict {
 
 // Returns what a miss between these notes has cost her.
 fn Hunt.charge(edit self, a: Note, b: Note) -> Int {
+  proved require a == b or is_wrong(a, b, @piece, @tune)
+  claim @finds == old @finds and @tipped == old @tipped
+
   if a == b or @misses.any(miss => miss.is_between(a, b)) { return 0 }
 
   cost = min(full_cost, @score())

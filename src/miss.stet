@@ -12,4 +12,10 @@ pub fn Miss.is_between(self, a: Note, b: Note) -> Bool {
   (@from == a and @to == b) or (@from == b and @to == a)
 }
 
-pub fn total_cost(misses: [Miss]) -> Int { misses.sum(miss => miss.cost) }
+pub spec fn lost_on(misses: [Miss]) -> Int { misses.sum(miss => miss.cost) }
+
+pub fn total_cost(misses: [Miss]) -> Int {
+  claim result == lost_on(misses)
+
+  misses.sum(miss => miss.cost)
+}

@@ -81,7 +81,7 @@ fn next_save_time(folder: Path) -> Int {
 
 // After a crash, the file has the old hunt or the new one.
 pub fn store(folder: Path, hunt: Snapshot) {
-  // It never replaces a damaged file, or one that has a find or a tip which this hunt lacks.
+  // It never replaces a damaged file, or one that has a find, tip or miss which this hunt lacks.
   claim before io.save(_, _, _) {
     last load(_, number) returned saved
       and number == hunt.piece_number

@@ -102,10 +102,8 @@ pub fn show(edit app: App, has_color: Bool, save: fn(Snapshot) -> Bool) {
 fn press(edit app: App, key: Key, mods: Mods, save: fn(Snapshot) -> Bool) {
   claim app.hunt.keeps(old app.hunt)
 
-  // A new find or tip is saved before this returns, and so before it's drawn.
-  claim if app.hunt.finds != old app.hunt.finds or app.hunt.tipped != old app.hunt.tipped {
-    App.save_with called
-  }
+  // A new find, tip or miss is saved before this returns, and so before it's drawn.
+  claim if app.hunt != old app.hunt { App.save_with called }
 
   // Any key but a second q takes the question back.
   if app.notice == :confirm_quit and action_with(key, mods) != :quit { app.dismiss_notice() }
@@ -129,7 +127,7 @@ fn press(edit app: App, key: Key, mods: Mods, save: fn(Snapshot) -> Bool) {
 
 fn press_in_logbook(edit app: App, key: Key) {
   // Nothing here costs her points, or her mark.
-  claim app.hunt.finds == old app.hunt.finds and app.hunt.tipped == old app.hunt.tipped
+  claim app.hunt == old app.hunt
   claim app.mark == old app.mark
 
   match key {
