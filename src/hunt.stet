@@ -154,6 +154,10 @@ pub fn Hunt.tip_off(edit self, hidden: Sighting) {
   } by {
     sum_same(@finds[..count], find => earned(find, @tipped), find => earned(find, before))
   }
+
+  prove every points: Int {
+    if had_earned(points, @finds, before) { had_earned(points, @finds, @tipped) }
+  }
 }
 
 pub fn Hunt.has_found(self, notes: [Note]) -> Bool { @finds.any(find => find.notes == notes) }
@@ -237,7 +241,15 @@ pub fn Hunt.judge(edit self, a: Note, b: Note) -> Verdict {
   }
 
   if @has_found(find.notes) { return :already_found(find) }
+  spec before = @finds
   @finds.push(find)
+
+  // Every total that she had along the way is still one.
+  prove every count in 0..=before.size { @finds[..count] == before[..count] }
+  prove every points: Int {
+    if had_earned(points, before, @tipped) { had_earned(points, @finds, @tipped) }
+  }
+
   :found(find)
 }
 
