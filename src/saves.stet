@@ -5,7 +5,7 @@ import system
 import ./app { App }
 import ./snapshot { Snapshot }
 
-// A finished hunt takes some 25 KB, so a file of this size is damaged, and isn't worth reading.
+// The largest hunt is under 100 KB, so a file of this size is damaged, and isn't worth reading.
 const max_file_bytes = 1 << 24
 
 // The time is in microseconds, and is only used to put the hunts in order.

@@ -1,6 +1,6 @@
 #!/usr/bin/env python3
 # Tries the built program, PROGRAM, against real files, locks and signals.
-import fcntl, os, pty, re, select, shutil, signal, struct, subprocess, termios
+import fcntl, json, os, pty, re, select, shutil, signal, struct, subprocess, termios
 
 PROGRAM = os.environ["PROGRAM"]
 os.environ.update(HOME=os.path.abspath("home"), TERM="xterm")
@@ -67,3 +67,17 @@ game.press("hhhh" + FIND, "+7 quickened")
 assert is_open("--saves", "saves/new")
 game.stop(signal.SIGKILL)
 assert run("--list", "--saves", "saves/new").stdout == "Piece 105: 2 of 24 found, 17 points.\n"
+
+# The largest hunt has every find, and has lost all their points. Each tip is made a find in the file.
+LARGEST = ("--piece", "105", "--saves", "largest")
+for _ in range(24):
+    Game(*LARGEST).press("", "Piece 105").press("t", "The cursor is in one").stop(signal.SIGKILL)
+    with open("largest/piece-105.hunt") as file:
+        saved = json.load(file)
+    saved["hunt"]["finds"].append(saved["hunt"]["tipped"].pop())
+    with open("largest/piece-105.hunt", "w") as file:
+        json.dump(saved, file)
+
+game = Game(*LARGEST).press("", "Welcome back: All 24 found")
+game.press("+++++++g" + " l " * 300, "All 24 found, 0 points").stop(signal.SIGKILL)
+assert run("--list", "--saves", "largest").stdout == "Piece 105: All 24 found, 0 points.\n"
