@@ -51,15 +51,16 @@ The proofs are about calls that return, and don't rule out a panic. None of them
 - **Paging.** With the cursor on the screen, at any zoom and width and in any voice, a scroll passes over no moment at which a note sounds. It moves the view the way you asked for as long as there's music beyond it, and by half the roll's width at most, unless that would show only silence. Then it stops at the first note past the silence. Home shows the start of bar 1 and End the end of the last bar, unless that screen would have no note.
 - **The cursor after a scroll, Home or End.** It's on a note of the piece, within the width of the screen. Given a voice and a moment, the note that's picked is that voice's nearest on the screen, or else any voice's nearest, the higher on a tie. Which moment a key lands on, and which voice is your own, are only tested.
 - **The cursor at any time.** It's on a note of the piece and within the width of the screen, even in a resumed hunt.
-- **Keeping finds.** No key, resize or timer loses a find, or changes the piece or the tune.
-- **The score.** No sighting scores twice. Of all your actions, only a mark that makes a new find changes the score, and it adds that find's points. Those are as given above, and are halved only if a tip showed you that sighting. Which key does which action is only tested.
+- **Keeping finds.** No key, resize or timer loses a find or a miss that cost you, or changes the piece or the tune.
+- **The score.** No sighting scores twice. Your score is always your finds' points less what your misses cost, and is never below 0. Of all your actions, only a mark that makes a new find or a miss changes it. A find adds its points. Those are as given above, and are halved only if a tip showed you that sighting. Which key does which action is only tested.
+- **Misses.** Marking two different notes is a miss exactly when they aren't the ends of a real sighting, so those never cost you anything. A miss costs 2 points, or all that you have if that's less, unless its pair has cost you before, in either order. Then it's free, so no pair costs you twice. A free miss isn't recorded.
 - **The disguise.** A find is taken to be upside down, backward or shared exactly when it is. The ratio by which it's stretched or quickened is true of each of its notes, and if it has none, each note is as long as written. Putting that into words is only tested.
 - **The total.** It has every sighting in the piece, each just once. The hunt is complete exactly when none is still hidden, which is just when your count reaches the total. Until then a tip always picks a hidden one. If the cursor is on a note of a hidden one, the tip picks one that has that note.
 - **Seeing a sighting whole.** For any sighting, there's a view in which the roll's layout has all eight notes within the width of the screen, each a bar at least two columns wide, and a tip goes to that view. At any zoom, the layout never runs one note's solid bar into another's. The rows that are chosen for a short screen hold all eight notes while a tip is shown, and at any other time the whole range of the cursor's voice.
 - **Seeing it with no tip.** Say that a sighting takes 32 to 48 columns, and its start is on the screen. Then an arrow key that leaves the cursor within it keeps that start in view, and one that reaches its last note leaves all eight within the width, each at least two columns wide, even on the smallest screen. That each planted tune has such a zoom, and that the keys reach its notes, is only tested.
-- **Coming back.** Any hunt that you can play to a find or a tip is accepted from its snapshot, with the same finds, tips, score, cursor, own voice, view and mark. Whatever a snapshot holds, a resumed hunt has only real sightings as finds, each once. Writing a snapshot to its file and reading it back is only tested.
-- **Saving.** A key that makes a new find or tip tries to save before it's done with. That find or tip counts as unsaved at least until a save is tried, and q asks first exactly while one does. A hunt is written only after its piece's lock has been asked for and granted. That only a successful save clears "Not saved" is only tested, and so is the lock itself.
-- **The logbook.** No key in it changes your finds, tips or mark. Its list has each find once, by where it starts, and showing one goes to the view that a tip would. The sightings that it counts are exactly the hidden ones, each taken to be plain, upside down, backward, stretched, quickened or shared exactly when it is. Adding them up, and the order on a tie, are only tested.
+- **Coming back.** Any hunt that you can play to a find or a tip is accepted from its snapshot, with the same finds, tips, misses, score, cursor, own voice, view and mark. Whatever a snapshot holds, a resumed hunt has only real sightings as finds, each once, no pair that cost twice, no charge for a real sighting's ends and no score below 0. Writing a snapshot to its file and reading it back is only tested.
+- **Saving.** A key that makes a new find or tip, or a miss that costs you, tries to save before it's done with. Each of those counts as unsaved at least until a save is tried, and q asks first exactly while one does. A hunt is written only after its piece's lock has been asked for and granted. That only a successful save clears "Not saved" is only tested, and so is the lock itself.
+- **The logbook.** No key in it changes your finds, tips, misses or mark. Its list has each find once, by where it starts, and showing one goes to the view that a tip would. The sightings that it counts are exactly the hidden ones, each taken to be plain, upside down, backward, stretched, quickened or shared exactly when it is. Adding them up, and the order on a tie, are only tested.
 - **Listing.** The code that lists your hunts can only read files.
 
 ## What's only tested
@@ -69,6 +70,7 @@ The proofs are about calls that return, and don't rule out a panic. None of them
 - The words that name a disguise, which are read back for every form and every speed that fits in a piece, and that they aren't cut short on a narrow screen.
 - The bar numbers on the ruler, which are read back at every zoom as it scrolls.
 - The count and the score as the title shows them, which are compared with a plain tally.
+- The cost in a miss's message, the sum in the logbook, and that a hunt which was saved before misses had a cost still opens.
 - The keys, the help, that a tip asked for between sightings shows the nearest, and the wrong note of a near miss.
 - That whatever the screen showed without "Not saved" outlasts a kill, a power cut or a failing disk, on a simulated machine. Kills, locks and a folder that comes and goes are also tried on the built program.
 - Which hunt a start resumes, the order of `--list`, and the messages and exit codes.
@@ -76,7 +78,7 @@ The proofs are about calls that return, and don't rule out a panic. None of them
 ## What's checked at run time
 That each of the composer's notes fits in the piece and covers no other, that the piece has its opening note, that a tune's two ends differ in pitch and in length, that both notes of a claim are in the piece, and that a scroll or a jump finds a note for the cursor.
 
-Every save first loads the piece's saved hunt, and refuses to replace one that's damaged, or has a find, a tip or points that it would lose. It's proved that no save skips that check.
+Every save first loads the piece's saved hunt, and refuses to replace one that's damaged, or has a find, a tip, a miss or a find's points that it would lose. It's proved that no save skips that check.
 
 ## The code
-The rules are in src/tune.stet, piece.stet, sighting.stet, disguise.stet and hunt.stet. planting.stet and composer.stet write a piece, and camera.stet and roll.stet lay it out. app.stet and cursor.stet have the player's state, and view.stet has the keys and the screen, whose parts most of the remaining files draw. snapshot.stet says what's kept of a hunt, saves.stet reads and writes the folder, piece_lock.stet keeps other games out, and sitting.stet uses those to begin and save a game. The folder saved/ records the layout of the files.
+The rules are in src/tune.stet, piece.stet, sighting.stet, disguise.stet, miss.stet and hunt.stet. planting.stet and composer.stet write a piece, and camera.stet and roll.stet lay it out. app.stet and cursor.stet have the player's state, and view.stet has the keys and the screen, whose parts most of the remaining files draw. snapshot.stet says what's kept of a hunt, saves.stet reads and writes the folder, piece_lock.stet keeps other games out, and sitting.stet uses those to begin and save a game. The folder saved/ records the layout of the files.
