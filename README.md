@@ -44,23 +44,22 @@ Each piece has one saved hunt: your finds, your tips, your misses and your place
 If a save fails, play goes on, the title says "Not saved", and q asks first. A damaged hunt is named on standard error and never changed, so move its file away to begin that piece again.
 
 ## What's proved
-The proofs are about calls that return, and don't rule out a panic. None of them reaches the painted screen.
+The proofs don't rule out a crash. They cover what each action does and how the notes are laid out. Which key does which action, and what's then painted or printed, are only tested.
 
 - **What counts.** If the two marked notes are the ends of a passage with the tune's intervals and proportional rhythm, in any of its four forms and in any voices, that passage counts, planted or not. Nothing else counts.
 - **The mark.** A first mark is on the cursor's note. It stays there until you mark again, take it back or get a tip, however you move, scroll or zoom.
-- **Paging.** With the cursor on the screen, at any zoom and width and in any voice, a scroll passes over no moment at which a note sounds. It moves the view the way you asked for as long as there's music beyond it, and by half the roll's width at most, unless that would show only silence. Then it stops at the first note past the silence. Home shows the start of bar 1 and End the end of the last bar, unless that screen would have no note.
-- **The cursor after a scroll, Home or End.** It's on a note of the piece, within the width of the screen. Given a voice and a moment, the note that's picked is that voice's nearest on the screen, or else any voice's nearest, the higher on a tie. Which moment a key lands on, and which voice is your own, are only tested.
-- **The cursor at any time.** It's on a note of the piece and within the width of the screen, even in a resumed hunt.
+- **Paging.** With the cursor on the screen, at any zoom and width and in any voice, a scroll passes over no moment at which a note sounds. It moves the view the way you asked for as long as there's music beyond it, and by half a screen at most, unless that would show only silence. Then it stops at the first note past the silence. Home shows the start of bar 1 and End the end of the last bar, unless that screen would have no note.
+- **The cursor.** It's always on a note of the piece and within the width of the screen, even in a resumed hunt. A scroll, Home or End lands on a moment, and the note picked for the cursor is the nearest on the screen in your own voice, or else in any voice, the higher on a tie. Which moment that is, and which voice is your own, are only tested.
 - **Keeping finds.** No key, resize or timer loses a find or a miss that cost you, or changes the piece or the tune.
-- **The score.** No sighting scores twice. Your score is always your finds' points less what your misses cost, and is never below 0. Of all your actions, only a mark that makes a new find or a miss changes it. A find adds its points. Those are as given above, and are halved only if a tip showed you that sighting. Which key does which action is only tested.
+- **The score.** No sighting scores twice. Your score is always your finds' points less what your misses cost, and is never below 0. Of all your actions, only a mark that makes a new find or a miss changes it. A find adds its points. Those are as given above, and are halved only if a tip showed you that sighting.
 - **Misses.** Marking two different notes is a miss exactly when they aren't the ends of a real sighting, so those never cost you anything. A miss costs 2 points, or all that you have if that's less, unless its pair has cost you before, in either order. Then it's free, so no pair costs you twice. A free miss isn't recorded.
 - **The disguise.** A find is taken to be upside down, backward or shared exactly when it is. The ratio by which it's stretched or quickened is true of each of its notes, and if it has none, each note is as long as written. Putting that into words is only tested.
 - **The total.** It has every sighting in the piece, each just once. The hunt is complete exactly when none is still hidden, which is just when your count reaches the total. Until then a tip always picks a hidden one. If the cursor is on a note of a hidden one, the tip picks one that has that note.
-- **Seeing a sighting whole.** For any sighting, there's a view in which the roll's layout has all eight notes within the width of the screen, each a bar at least two columns wide, and a tip goes to that view. At any zoom, the layout never runs one note's solid bar into another's. The rows that are chosen for a short screen hold all eight notes while a tip is shown, and at any other time the whole range of the cursor's voice.
-- **Seeing it with no tip.** Say that a sighting takes 32 to 48 columns, and its start is on the screen. Then an arrow key that leaves the cursor within it keeps that start in view, and one that reaches its last note leaves all eight within the width, each at least two columns wide, even on the smallest screen. That each planted tune has such a zoom, and that the keys reach its notes, is only tested.
-- **Coming back.** Any hunt that you can play to a find or a tip is accepted from its snapshot, with the same finds, tips, misses, score, cursor, own voice, view and mark. Whatever a snapshot holds, a resumed hunt has only real sightings as finds, each once, no pair that cost twice, no charge for a real sighting's ends and no score below 0. Writing a snapshot to its file and reading it back is only tested.
-- **Saving.** A key that makes a new find or tip, or a miss that costs you, tries to save before it's done with. Each of those counts as unsaved at least until a save is tried, and q asks first exactly while one does. A hunt is written only after its piece's lock has been asked for and granted. That only a successful save clears "Not saved" is only tested, and so is the lock itself.
-- **The logbook.** No key in it changes your finds, tips, misses or mark. Its list has each find once, by where it starts, and showing one goes to the view that a tip would. The sightings that it counts are exactly the hidden ones, each taken to be plain, upside down, backward, stretched, quickened or shared exactly when it is. Adding them up, and the order on a tie, are only tested.
+- **Seeing a sighting whole.** Every sighting has a view with all eight notes within the width of the screen, each at least two columns wide, and a tip goes to that view. At any zoom, one note's solid bar never runs into another's. A short screen has rows for all eight notes while a tip or the logbook shows a sighting, and otherwise for the whole range of the cursor's voice.
+- **Seeing it with no tip.** Zoom until a sighting is 32 to 48 columns wide, with its start on the screen. As you step along it with the arrow keys, its start stays in view. When you reach its last note, all eight are within the width, each at least two columns wide, even on the smallest screen. That each planted tune has such a zoom, and that the keys reach its notes, is only tested.
+- **Coming back.** Once a hunt has a find or a tip, what the game keeps of it is enough to resume with the same finds, tips, misses, score, cursor, own voice, view and mark. Writing that to the file and reading it back are only tested. Whatever a file holds, a resumed hunt has only real sightings as finds, each once, no pair that cost twice, no charge for a real sighting's ends and no score below 0.
+- **Saving.** A new find, a new tip or a miss that costs you counts as unsaved at first, and the key that made it asks for a save. While anything counts as unsaved, q quits only if its question is already showing. With nothing unsaved, it quits at once. That the save happens and has your latest move, that only a successful one clears "Not saved", and that the lock keeps a second game out are only tested.
+- **The logbook.** Nothing that you do in it changes your finds, tips, misses or mark. Its list has each find once, by where it starts, and showing one goes to the view that a tip would. The sightings that it counts are exactly the hidden ones, each taken to be plain, upside down, backward, stretched, quickened or shared exactly when it is. Adding them up, and the order on a tie, are only tested.
 - **Listing.** The code that lists your hunts can only read files.
 
 ## What's only tested
@@ -78,7 +77,7 @@ The proofs are about calls that return, and don't rule out a panic. None of them
 ## What's checked at run time
 That each of the composer's notes fits in the piece and covers no other, that the piece has its opening note, that a tune's two ends differ in pitch and in length, that both notes of a claim are in the piece, and that a scroll or a jump finds a note for the cursor.
 
-Every save first loads the piece's saved hunt, and refuses to replace one that's damaged, or has a find, a tip, a miss or a find's points that it would lose. It's proved that no save skips that check.
+Every save first loads the piece's saved hunt, and refuses to replace it if it's damaged, or if that would lose a find, a tip, a miss or some of a find's points. It's proved that no save skips that check. That it reads the right file, and notices one that's cut short or garbled, is only tested.
 
 ## The code
 The rules are in src/tune.stet, piece.stet, sighting.stet, disguise.stet, miss.stet and hunt.stet. planting.stet and composer.stet write a piece, and camera.stet and roll.stet lay it out. app.stet and cursor.stet have the player's state, and view.stet has the keys and the screen, whose parts most of the remaining files draw. snapshot.stet says what's kept of a hunt, saves.stet reads and writes the folder, piece_lock.stet keeps other games out, and sitting.stet uses those to begin and save a game. The folder saved/ records the layout of the files.
