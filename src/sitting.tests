@@ -39,6 +39,41 @@ fn play(arguments: Str, keys: Str, expected: Str) -> HostProcess {
   game
 }
 
+// Starts a game on the smallest screen.
+fn play_small(arguments: Str, keys: Str, expected: Str) -> HostProcess {
+  game = start_command(arguments, has_terminal: true)
+  game.resize(72, 16)
+  press(game, keys, expected)
+  game
+}
+
+fn change_files(change: fn() fails io.Error) {
+  main_host().run_function(() => change() catch e { panic("{e}") })
+}
+
+// Moves the folder away, and puts an ordinary file in its place.
+fn block_folder() {
+  change_files(() => {
+    io.rename(saves_folder, "/home/ann/away")
+    io.save(saves_folder, "mine")
+  })
+}
+
+fn put_folder_back() {
+  change_files(() => {
+    io.remove(saves_folder)
+    io.rename("/home/ann/away", saves_folder)
+  })
+}
+
+// Returns what's left of piece 105's file.
+fn cut_hunt_in_half() -> Text {
+  whole = read_file(saved_105) else panic("it wasn't saved")
+  half = whole.first_bytes(whole.size / 2)
+  write_file(saved_105, half)
+  half
+}
+
 test "a hunt comes back with the same view and its finds lit, and they don't score again"
     with scenarios {
   on_a_machine(() => {
@@ -96,9 +131,7 @@ test "a hunt with no find and no tip isn't saved, and --saves keeps hunts apart"
 test "a damaged hunt is named and left as it is" with scenarios {
   on_a_machine(() => {
     quit(play("--piece 105", two_finds, "17 points"))
-    whole = read_file(saved_105) else panic("it wasn't saved")
-    half = whole.first_bytes(whole.size / 2)
-    write_file(saved_105, half)
+    half = cut_hunt_in_half()
     warning = "hidden-tune: the saved hunt {saved_105} is damaged: it's cut short or garbled\n"
     expect run_command("--piece 105") == CommandResult { exit_code: 1, stderr: warning }
     expect run_command("--list") == CommandResult { stdout: "No saved hunts.\n", stderr: warning }
@@ -350,4 +383,49 @@ fn shows_as_saved(game: HostProcess, keys: Str, text: Str) -> Bool {
   game.type_text(keys)
   becomes_true(1s, () => frame(game).text().contains(text))
     and not frame(game).text().contains("Not saved")
+}
+
+const question = "Some or all of this hunt isn't saved. Press q again to quit."
+
+fn quit_is_questioned(game: HostProcess) {
+  press(game, "q", question)
+  expect frame(game).text().contains("Not saved") and game.wait_for_exit(1s) is none
+}
+
+test "q asks if the file was damaged during play, and saves once that's been moved away"
+    with scenarios {
+  on_a_machine(() => {
+    game = play_small("--piece 105", two_finds, "17 points")
+    _ = cut_hunt_in_half()
+    quit_is_questioned(game)
+    scenarios.remove_file(saved_105)
+    quit(game)
+    expect listed() == ["Piece 105: 2 of 24 found, 17 points."]
+  })
+}
+
+test "a second q leaves a damaged file as it is, and says why it couldn't save" with scenarios {
+  on_a_machine(() => {
+    game = play_small("--piece 105", two_finds, "17 points")
+    half = cut_hunt_in_half()
+    quit_is_questioned(game)
+    press(game, "q", "Piece 105: 2 of 24 found, 17 points.")
+    expect game.wait_for_exit(1s) == 1 and read_file(saved_105) == half
+    reason = "couldn't save the hunt: the saved hunt {saved_105} is damaged"
+    expect game.terminal_output().contains(reason)
+  })
+}
+
+test "once the folder is back, one q saves and leaves, though the screen said Not saved"
+    with scenarios {
+  on_a_machine(() => {
+    game = play_small("--piece 105", opening_find, "+10 plain")
+    block_folder()
+    quit_is_questioned(game)
+    press(game, "\x1b{guess}", "8 points")
+    press(game, "", "Not saved")
+    put_folder_back()
+    quit(game)
+    expect listed() == ["Piece 105: 1 of 24 found, 8 points."]
+  })
 }
