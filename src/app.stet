@@ -260,9 +260,11 @@ pub proof fn finds_add_up_to_the_total(app: App) {
   if app.is_complete() { pigeonhole(app.sightings, found => found.notes, claimed) }
 }
 
-// `save` returns whether it succeeded.
-pub fn App.save_with(edit self, save: fn(Snapshot) -> Bool) {
-  if save(@snapshot()) { @is_unsaved = false }
+// `save` returns whether it succeeded, and so does this.
+pub fn App.save_with(edit self, save: fn(Snapshot) -> Bool) -> Bool {
+  is_saved = save(@snapshot())
+  if is_saved { @is_unsaved = false }
+  is_saved
 }
 
 pub fn App.dismiss_notice(edit self) { @notice = none }

@@ -429,3 +429,52 @@ test "once the folder is back, one q saves and leaves, though the screen said No
     expect listed() == ["Piece 105: 1 of 24 found, 8 points."]
   })
 }
+
+type Mishap =
+  | nothing
+  | file_cut
+  | file_removed
+  | older_copy
+  | other_hunt
+  | folder_removed
+  | folder_blocked
+  | folder_denied
+  | disk_full
+
+fn cause(mishap: Mishap) {
+  match mishap {
+    :nothing => {}
+    :file_cut => _ = cut_hunt_in_half()
+    :file_removed => scenarios.remove_file(saved_105)
+    :older_copy | :other_hunt => {
+      hunt = after_finds(105, [if mishap is :older_copy { 0 } else { 2 }]).snapshot()
+      scenarios.remove_file(saved_105)
+      main_host().run_function(() => saves.store(saves_folder, hunt) catch e { panic("{e}") })
+    }
+    :folder_removed => change_files(() => io.remove_tree(saves_folder))
+    :folder_blocked => block_folder()
+    :folder_denied => main_host().edit_disk(disk => disk.denied = ["/home/ann/.hidden-tune"])
+    :disk_full => main_host().edit_disk(disk => disk.free_bytes = 0)
+  }
+}
+
+test "whatever became of her last save, one q on any page either keeps all of her hunt or asks"
+    with scenarios {
+  set_time_limit(120s)
+  mishap = each(Mishap.all)
+  (keys, columns, page) = each(("", 72, "THE TUNE"), ("f", 72, "FOUND"), ("", 71, "enlarge"))
+  on_a_machine(() => {
+    game = play_small("--piece 105", "{two_finds}{guess}t", "15 points")
+    game.resize(columns, 16)
+    scenarios.wait(1s)
+    press(game, keys, page)
+    cause(mishap)
+    if mishap is :nothing | :file_removed | :older_copy | :folder_removed {
+      quit(game)
+      hunt = hunt_after_power_loss()
+      expect (hunt.finds.size, hunt.tipped.size, hunt.misses.size) == (2, 2, 1)
+    } else {
+      quit_is_questioned(game)
+    }
+  })
+}

@@ -71,14 +71,14 @@ const help_lines = [
 pub fn show(edit app: App, has_color: Bool, save: fn(Snapshot) -> Bool) {
   // App's own claims are about its methods, and wouldn't stop a key from replacing all of it.
   claim app.hunt.keeps(old app.hunt)
+  claim never uses ui.quit except [press_quit, save]
 
   ui.with_size((columns, rows) => {
     if columns < min_columns or rows < min_rows {
       if app.is_unsaved { ui.text(progress.not_saved) }
       if app.notice == :confirm_quit { ui.text(status.quit_question) }
       ui.text("Please enlarge the terminal to {min_columns} by {min_rows}, or press q to quit.")
-      if ui.is_pressed(:char('q')) { app.act(:quit) }
-      if app.has_quit { ui.quit() }
+      if ui.is_pressed(:char('q')) { press_quit(edit app) }
       return
     }
 
@@ -110,6 +110,8 @@ fn press(edit app: App, key: Key, mods: Mods, save: fn(Snapshot) -> Bool) {
 
   if app.notice == :help {
     app.dismiss_notice()
+  } else if key is :char('q') and mods is :plain {
+    press_quit(edit app)
   } else if app.logbook_row is not none {
     if mods is :plain { press_in_logbook(edit app, key) }
   } else if key is :char('f') and mods is :plain {
@@ -117,11 +119,20 @@ fn press(edit app: App, key: Key, mods: Mods, save: fn(Snapshot) -> Bool) {
   } else if action_with(key, mods) is some(action) {
     app.act(action)
     has_new_score = app.notice is some(:verdict(verdict)) and verdict.changes_score()
-    if has_new_score or app.notice is some(:tip(_)) { app.save_with(save) }
+    if has_new_score or app.notice is some(:tip(_)) { _ = app.save_with(save) }
   } else {
     app.dismiss_notice()
   }
+}
 
+fn press_quit(edit app: App) {
+  // One q ends the game only if her hunt, as it is now, was saved after she pressed it.
+  claim before ui.quit() {
+    old app.notice == :confirm_quit
+      or (last App.save_with(saved, _) returned true and saved.hunt == old app.hunt)
+  }
+
+  app.act(:quit)
   if app.has_quit { ui.quit() }
 }
 
@@ -135,7 +146,6 @@ fn press_in_logbook(edit app: App, key: Key) {
     :down | :char('j') => app.choose_find(:forward)
     :enter => app.revisit_chosen_find()
     :escape | :char('f') => app.close_logbook()
-    :char('q') => app.act(:quit)
     else => {}
   }
 }
