@@ -13,6 +13,7 @@
 10. Whatever is in the folder of saved hunts, only real sightings score, each once, and no game ever removes a saved find, tip or miss.
 11. My score is always my finds' points less what my misses cost me, and is never below 0.
 12. No pair of notes costs me twice, and the two ends of a real sighting never cost me anything.
+13. One press of q never ends the game unless all my finds, tips and misses are saved at that moment.
 
 ## Other rules that a player would notice
 - Intervals are counted in steps of the C major scale, so any third matches any other third.
@@ -39,8 +40,9 @@
 - With 39 rows or more, each pitch has a row. With fewer, two pitches share a row, and below 24 the roll shows the pitches around the cursor's voice. A tip moves it up or down if its sighting needs that, until the next key. Spare rows list the latest finds.
 - Under NO_COLOR the voices look alike, and finds are brighter than the other notes.
 - A hunt is saved before the screen shows a new find, a miss that costs something or any tip, and on leaving by q, Ctrl-C or a signal. One with no find and no tip isn't saved. One that was saved before misses had a cost has no misses.
-- The screen says "Not saved" while a find, a tip or a miss's cost is unsaved, and only then does q ask first, even in a finished hunt. If only her place is unsaved, it does neither.
-- The score is printed on the way out. If the last save fails, standard error says why, and q exits with 1. Ctrl-C leaves at once, with exit code 130 either way.
+- The screen says "Not saved" once a new find, a new tip, a miss's cost or q has failed to save, and until a save works. Taking q's question back doesn't clear it.
+- q saves first and asks if that fails, even with nothing new to save, in a finished hunt, in the logbook and on a screen that's too small. With no find and no tip, it leaves at once. In the help, it only closes the help.
+- The score is printed on the way out. If the last save fails, standard error says why, and the second q exits with 1. Ctrl-C leaves at once, with exit code 130 either way.
 - A saved hunt is damaged if it can't be read, is cut short, or holds what play couldn't produce: another piece's hunt, no find and no tip, a find or a tip that's no sighting or is there twice, a miss that couldn't have cost what it did, a cursor or a mark on no note, or a view that's off the piece or hides the cursor. It's never changed, and its piece is never the random one. `--new` warns of it too.
 - A save fails if the file has been damaged meanwhile, or holds a hunt that this game didn't grow from, as when the folder was out of reach at the start. Two hunts are never merged.
 - "Saved last" goes by the order of the saves, even if the clock is set back or the files are copied. Resuming a hunt and leaving it is a save.

@@ -28,7 +28,7 @@ It needs a terminal of at least 72 by 16, and looks best with 256 colors and 24 
 | t | Show the nearest hidden sighting, which halves its points |
 | f | Open the logbook |
 | ? | Help |
-| q | Quit |
+| q | Save and quit |
 
 If a scroll or a jump leaves your voice with no note on the screen, the cursor borrows another voice, which the status line names, until a later one brings yours back. An arrow key, a mark or a tip makes the cursor's voice your own.
 
@@ -41,7 +41,11 @@ The logbook counts what's still hidden, for free, lists your finds, and gives th
 ## Saved hunts
 Each piece has one saved hunt: your finds, your tips, your misses and your place. It's saved at each find, tip or miss that costs you, and when you leave. Hunts live in .hidden-tune in your home folder, or in the folder that `--saves FOLDER` names, so use another folder to replay a piece. Piece 7's hunt is the file piece-7.hunt, and the empty .piece-7.lock beside it keeps a second game out while the piece is open.
 
-If a save fails, play goes on, the title says "Not saved", and q asks first. A damaged hunt is named on standard error and never changed, so move its file away to begin that piece again.
+If a save fails, play goes on, and the title says "Not saved". q always tries to save first, and if it can't, the game stays and asks. A second q tries once more, and leaves either way.
+
+Ctrl-C and signals try one save and leave at once, without asking. If that save fails, you lose whatever isn't in the file. That's the whole hunt if the file was damaged or lost while you played, even though the screen never said "Not saved".
+
+A damaged hunt is named on standard error and never changed, so move its file away to begin that piece again.
 
 ## What's proved
 The proofs don't rule out a crash. They cover what each action does and how the notes are laid out. Which key does which action, and what's then painted or printed, are only tested.
@@ -58,7 +62,7 @@ The proofs don't rule out a crash. They cover what each action does and how the 
 - **Seeing a sighting whole.** Every sighting has a view with all eight notes within the width of the screen, each at least two columns wide, and a tip goes to that view. At any zoom, one note's solid bar never runs into another's. A short screen has rows for all eight notes while a tip or the logbook shows a sighting, and otherwise for the whole range of the cursor's voice.
 - **Seeing it with no tip.** Zoom until a sighting is 32 to 48 columns wide, with its start on the screen. As you step along it with the arrow keys, its start stays in view. When you reach its last note, all eight are within the width, each at least two columns wide, even on the smallest screen. That each planted tune has such a zoom, and that the keys reach its notes, is only tested.
 - **Coming back.** Once a hunt has a find or a tip, what the game keeps of it is enough to resume with the same finds, tips, misses, score, cursor, own voice, view and mark. Writing that to the file and reading it back are only tested. Whatever a file holds, a resumed hunt has only real sightings as finds, each once, no pair that cost twice, no charge for a real sighting's ends and no score below 0.
-- **Saving.** A new find, a new tip or a miss that costs you counts as unsaved at first, and the key that made it asks for a save. While anything counts as unsaved, q quits only if its question is already showing. With nothing unsaved, it quits at once. That the save happens and has your latest move, that only a successful one clears "Not saved", and that the lock keeps a second game out are only tested.
+- **Saving.** A new find, a new tip or a miss that costs you counts as unsaved at first, and the key that made it asks for a save. Unless its question is already showing, q asks for a save of your hunt as it is then, and quits exactly if that's reported to have worked. Otherwise it puts the question, and the hunt counts as unsaved. A second q quits. That a save which is reported to have worked has put your latest move in the file, that a second q tries again, that only a successful one clears "Not saved", and that the lock keeps a second game out are only tested.
 - **The logbook.** Nothing that you do in it changes your finds, tips, misses or mark. Its list has each find once, by where it starts, and showing one goes to the view that a tip would. The sightings that it counts are exactly the hidden ones, each taken to be plain, upside down, backward, stretched, quickened or shared exactly when it is. Adding them up, and the order on a tie, are only tested.
 - **Listing.** The code that lists your hunts can only read files.
 
@@ -71,7 +75,7 @@ The proofs don't rule out a crash. They cover what each action does and how the 
 - The count and the score as the title shows them, which are compared with a plain tally.
 - The cost in a miss's message, the sum in the logbook, and that a hunt which was saved before misses had a cost still opens.
 - The keys, the help, that a tip asked for between sightings shows the nearest, and the wrong note of a near miss.
-- That whatever the screen showed without "Not saved" outlasts a kill, a power cut or a failing disk, on a simulated machine. Kills, locks and a folder that comes and goes are also tried on the built program.
+- That whatever the screen showed without "Not saved" outlasts a kill, a power cut or a failing disk, on a simulated machine, and so does a hunt that you left with one q. Kills, locks and a folder that comes and goes are also tried on the built program.
 - Which hunt a start resumes, the order of `--list`, and the messages and exit codes.
 
 ## What's checked at run time

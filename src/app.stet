@@ -27,7 +27,6 @@ pub type Action =
   | unmark
   | tip
   | help
-  | quit
 
 // What the game has to say, until the player's next action.
 pub type Notice =
@@ -50,9 +49,8 @@ pub type App {
   pub readonly mark: Note? = none,  // one end of the passage that she's about to claim
   pub readonly notice: Notice? = :welcome,
   pub readonly logbook_row: Size? = none,  // the chosen one, while the logbook is open
-  pub readonly is_unsaved: Bool = false,   // Ending now would lose a find, a tip or a miss.
-  pub readonly has_quit: Bool = false,
-  pub readonly notes_to_light: Size = 0,  // The newest find lights up a note at a time.
+  pub readonly is_unsaved: Bool = false,   // Ending now may lose a find, a tip or a miss.
+  pub readonly notes_to_light: Size = 0,   // The newest find lights up a note at a time.
 }
   claim lists_all(@sightings, @hunt.piece, @hunt.tune)
   claim @camera.is_within_piece()
@@ -74,7 +72,9 @@ pub type App {
   // Only a mark or a tip changes the hunt at all.
   claim every method except [act, mark_note, give_tip] { @hunt == old @hunt }
   claim every method except [act, mark_note, give_tip] { @mark == old @mark }
-  claim every method except [act, mark_note, give_tip, save_with] { @is_unsaved == old @is_unsaved }
+  claim every method except [act, mark_note, give_tip, save_with, ask_before_quitting] {
+    @is_unsaved == old @is_unsaved
+  }
 
 // The score and the finds are as they were, unless she's told of a new find, which adds its points,
 // or of a miss, which takes off the cost that she's told.
@@ -267,6 +267,12 @@ pub fn App.save_with(edit self, save: fn(Snapshot) -> Bool) -> Bool {
   is_saved
 }
 
+// This follows a failed save, which may mean that what was saved earlier is gone too.
+pub fn App.ask_before_quitting(edit self) {
+  @is_unsaved = true
+  @notice = :confirm_quit
+}
+
 pub fn App.dismiss_notice(edit self) { @notice = none }
 
 pub fn App.resize(edit self, columns: Columns) {
@@ -312,12 +318,10 @@ pub fn App.act(edit self, action: Action) {
   claim if action is :to_start { @shows_start() and @shows_cursor() }
   claim if action is :to_end { @shows_end() and @shows_cursor() }
 
-  // Each new find, tip or miss is unsaved at first, and one stray key can't lose it.
+  // Each new find, tip or miss is unsaved at first.
   claim @is_unsaved == (old @is_unsaved or @hunt != old @hunt)
-  claim @has_quit
-    == (old @has_quit or (action is :quit and (not @is_unsaved or old @notice == :confirm_quit)))
 
-  answering = @notice.take()
+  @notice = none
   match action {
     :next_note => @step_to(@cursor.next(@hunt.piece, @camera))
     :previous_note => @step_to(@cursor.previous(@hunt.piece, @camera))
@@ -333,11 +337,6 @@ pub fn App.act(edit self, action: Action) {
     :unmark => @mark = none
     :tip => @give_tip()
     :help => @notice = :help
-    :quit => if @is_unsaved and answering != :confirm_quit {
-      @notice = :confirm_quit
-    } else {
-      @has_quit = true
-    }
   }
 
   if action is :next_note | :previous_note | :voice_above | :voice_below | :mark | :tip {

@@ -80,7 +80,8 @@ fn play(folder: Path?, piece_number: u32) -> u8 {
   }
 
   // This comes before the score, since a terminal that has closed can't be printed to.
-  failure = try_save(folder, app.snapshot())
+  was_saved_by_q = ending is :quit and not app.is_unsaved
+  failure = if was_saved_by_q { none } else { try_save(folder, app.snapshot()) }
   Console.print(score_line(app))
   if failure is some(reason) { Log.line(reason) }
   match ending {

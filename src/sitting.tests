@@ -194,11 +194,13 @@ test "after a full disk, the next save keeps everything" with scenarios {
   })
 }
 
-test "if only her place can't be saved, q doesn't ask, but says why" with scenarios {
+test "if only her place can't be saved, q asks and Ctrl-C doesn't, and both say why"
+    with scenarios {
   (key, exit_code) = each(("q", 1), ("\x03", 130))
   on_a_machine(() => {
     game = play("--piece 105", opening_find, "+10 plain")
     main_host().edit_disk(disk => disk.free_bytes = 0)
+    if key == "q" { quit_is_questioned(game) }
     press(game, key, "couldn't save the hunt")
     expect game.wait_for_exit(1s) == exit_code
   })
@@ -370,6 +372,25 @@ test "whatever fails, a miss that the screen showed without Not saved is kept" w
 
     score = hunt_after_power_loss().score()
     expect score == 8 or (score == 10 and not has_missed)
+  })
+}
+
+test "whatever fails, one q leaves only with her hunt saved" with scenarios {
+  set_time_limit(120s)
+  on_a_machine(() => {
+    game = play("--piece 105", opening_find, "+10 plain")
+    scenarios.wait(1s)
+    scenarios.remove_file(saved_105)
+    simulate(() => {
+      game.type_text("q")
+      _ = game.wait_for_exit(1h)
+    })
+
+    // The score is printed unless the game is still open or was killed.
+    if game.terminal_output().contains("Piece 105: 1 of 24 found") {
+      expect not game.terminal_output().contains("couldn't save")
+      expect hunt_after_power_loss().score() == 10
+    }
   })
 }
 

@@ -7,7 +7,7 @@ import ./palette { bright, ink }
 import ./piece { pitch_name, ticks_per_bar }
 import ./progress
 
-pub const quit_question = "You may lose your latest finds and tips. Press q again to quit."
+pub const quit_question = "Some or all of this hunt isn't saved. Press q again to quit."
 
 fn refusal_text(refusal: Refusal) -> Text {
   match refusal {

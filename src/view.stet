@@ -35,7 +35,6 @@ table action_for(key: Key) -> Action? {
   :escape or :backspace                  => :unmark
   :char('t')                             => :tip
   :char('?')                             => :help
-  :char('q')                             => :quit
   else                                   => none
 }
 
@@ -78,7 +77,7 @@ pub fn show(edit app: App, has_color: Bool, save: fn(Snapshot) -> Bool) {
       if app.is_unsaved { ui.text(progress.not_saved) }
       if app.notice == :confirm_quit { ui.text(status.quit_question) }
       ui.text("Please enlarge the terminal to {min_columns} by {min_rows}, or press q to quit.")
-      if ui.is_pressed(:char('q')) { press_quit(edit app) }
+      if ui.is_pressed(:char('q')) { press_quit(edit app, save) }
       return
     }
 
@@ -106,12 +105,13 @@ fn press(edit app: App, key: Key, mods: Mods, save: fn(Snapshot) -> Bool) {
   claim if app.hunt != old app.hunt { App.save_with called }
 
   // Any key but a second q takes the question back.
-  if app.notice == :confirm_quit and action_with(key, mods) != :quit { app.dismiss_notice() }
+  is_quit = key is :char('q') and mods is :plain
+  if app.notice == :confirm_quit and not is_quit { app.dismiss_notice() }
 
   if app.notice == :help {
     app.dismiss_notice()
-  } else if key is :char('q') and mods is :plain {
-    press_quit(edit app)
+  } else if is_quit {
+    press_quit(edit app, save)
   } else if app.logbook_row is not none {
     if mods is :plain { press_in_logbook(edit app, key) }
   } else if key is :char('f') and mods is :plain {
@@ -125,15 +125,26 @@ fn press(edit app: App, key: Key, mods: Mods, save: fn(Snapshot) -> Bool) {
   }
 }
 
-fn press_quit(edit app: App) {
+// After a second q, main tries once more to save, since it can then say why that fails.
+fn press_quit(edit app: App, save: fn(Snapshot) -> Bool) {
   // One q ends the game only if her hunt, as it is now, was saved after she pressed it.
   claim before ui.quit() {
     old app.notice == :confirm_quit
       or (last App.save_with(saved, _) returned true and saved.hunt == old app.hunt)
   }
 
-  app.act(:quit)
-  if app.has_quit { ui.quit() }
+  // She's kept only by a first q whose save failed, and then she's warned and asked.
+  claim ui.quit called
+    or (old app.notice != :confirm_quit
+      and last App.save_with returned false
+      and app.is_unsaved
+      and app.notice == :confirm_quit)
+
+  if app.notice == :confirm_quit or app.save_with(save) {
+    ui.quit()
+  } else {
+    app.ask_before_quitting()
+  }
 }
 
 fn press_in_logbook(edit app: App, key: Key) {

@@ -503,7 +503,6 @@ test "each key does what README.md's table says" {
     (["\x1b", "\x7f"][..], Action.unmark),
     (["t"][..], Action.tip),
     (["?"][..], Action.help),
-    (["q"][..], Action.quit),
   )
 
   for key in keys {
@@ -719,13 +718,12 @@ test "every page says Not saved until a later save has kept everything" {
   expect not game.press("Gt").text().contains("Not saved") and game.saved == game.app.snapshot()
 }
 
-test "a tip that she's had before leaves nothing unsaved, even if its save fails" {
+test "if saves fail, a tip that she's had before doesn't say Not saved, though q asks" {
   var game = Game.new()
   _ = game.press("t")
   game.can_save = false
   expect not game.press("t").text().contains("Not saved")
-  _ = game.press("q")
-  expect game.session.has_quit()
+  expect game.press("q").text().contains("Press q again") and not game.session.has_quit()
 }
 
 test "q asks first in a finished hunt that isn't saved" {
@@ -807,14 +805,13 @@ test "marking one note twice, taking a mark back and claiming a find again aren'
   expect not game.press("f").text().contains("miss")
 }
 
-test "if a miss can't be saved, the title says so and q asks, unless the miss was free" {
+test "if a miss can't be saved, the title says so unless it was free, and q asks either way" {
   (keys, is_charged) = each((guess, true), (" h ", false))
   var game = Game.new()
   _ = game.press(opening_find + guess)
   game.can_save = false
   expect game.press(keys).text().contains("Not saved") == is_charged
-  _ = game.press("q")
-  expect game.session.has_quit() != is_charged
+  expect game.press("q").text().contains("Press q again") and not game.session.has_quit()
 }
 
 test "on the smallest screen, the sum of her misses takes no row from a full logbook" {
