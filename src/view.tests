@@ -733,17 +733,19 @@ test "q asks first in a finished hunt that isn't saved" {
   expect game.press("q").text().contains("Press q again") and game.app.is_complete()
 }
 
+// Returns the game that she'd come back to, on the smallest screen.
+fn Game.resumed(self) -> Game {
+  app = App.resume(@app.snapshot()) else panic("it's damaged")
+  Game { ..Game.new((72, 16)), app, has_color: @has_color }
+}
+
 // A resize would move this view, to make room beside the cursor.
 test "on a screen of the same size, a resumed hunt keeps a view with the cursor at its edge" {
   var left = Game.new((72, 16), 105)
   before = left.press("t-{down}{home}").text()
   expect left.app.camera.following(left.app.cursor.tick) != left.app.camera
 
-  var back = Game {
-    ..Game.new((72, 16)),
-    app: App.resume(left.app.snapshot()) else panic("it's damaged"),
-  }
-
+  var back = left.resumed()
   expect back.press("").text().lines()[..14] == before.lines()[..14]
 }
 
@@ -823,4 +825,16 @@ test "on the smallest screen, the sum of her misses takes no row from a full log
     page = game.press("k").text()
     expect logbook_rows(page).size == 7 and page.lines()[13].trim() == "Lost on misses: 6"
   }
+}
+
+test "a resumed hunt's greeting says that a mark is set, though it's off the screen" {
+  var game = Game { ..Game.new((72, 16), 105), has_color: each(true, false) }
+  _ = game.press("{opening_find} ]]]]q")
+  game = game.resumed()
+  expect game.answer("").0 == "Welcome back: 1 of 24 found, 10 points. A mark is set (Esc cancels)."
+
+  _ = game.press("\x1bq")
+  game = game.resumed()
+  expect game.answer("").0 == "Welcome back: 1 of 24 found, 10 points."
+  expect game.answer(" ").1 == "10 points" and game.app.mark == game.app.cursor.note
 }
