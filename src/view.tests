@@ -838,3 +838,32 @@ test "a resumed hunt's greeting says that a mark is set, though it's off the scr
   expect game.answer("").0 == "Welcome back: 1 of 24 found, 10 points."
   expect game.answer(" ").1 == "10 points" and game.app.mark == game.app.cursor.note
 }
+
+type Step = key(u8) | space | come_back
+type Steps = List<Step> where it.size <= 24
+
+test "she never has a mark that the screen hasn't mentioned in this sitting" (
+  steps: Steps,
+  has_color: Bool,
+) {
+  set_time_limit(120s)
+  keys = "hjkl[]gG+-t?xf\r\x7f"
+  var game = Game { ..Game.new((72, 16)), has_color }, was_told = false
+  _ = game.press(opening_find)
+  for step in steps {
+    match step {
+      :key(choice) => _ = game.press("{Char(keys[choice % keys.size])}")
+      :space => _ = game.press(" ")
+      :come_back => game = game.resumed()
+    }
+
+    if step is :come_back or game.app.mark is none { was_told = false }
+    line = copy game.press("").text().lines()[14].trim_end()
+    if line.ends_with("Now mark the other end, or press Esc.")
+        or line.ends_with(" A mark is set (Esc cancels).") {
+      was_told = true
+    }
+
+    expect was_told == (game.app.mark is not none)
+  }
+}
