@@ -39,7 +39,7 @@ A miss, which is a claim that's refused, costs 2 points. Your score never goes b
 The logbook counts what's still hidden, for free, lists your finds, and gives the sum that you've lost on misses. ↑ ↓ or k j choose one, Enter shows it whole and keeps your mark, and Esc or f goes back.
 
 ## Saved hunts
-Each piece has one saved hunt: your finds, your tips, your misses and your place. It's saved at each find, tip or miss that costs you, and when you leave. Hunts live in .hidden-tune in your home folder, or in the folder that `--saves FOLDER` names, so use another folder to replay a piece. Piece 7's hunt is the file piece-7.hunt, and the empty .piece-7.lock beside it keeps a second game out while the piece is open.
+Each piece has one saved hunt: your finds, your tips, your misses and your place. A mark comes back too, and the greeting then says that it's set. A hunt is saved at each find, tip or miss that costs you, and when you leave. Hunts live in .hidden-tune in your home folder, or in the folder that `--saves FOLDER` names, so use another folder to replay a piece. Piece 7's hunt is the file piece-7.hunt, and the empty .piece-7.lock beside it keeps a second game out while the piece is open.
 
 If a save fails, play goes on, and the title says "Not saved". q always tries to save first, and if it can't, the game stays and asks. A second q tries once more, and leaves either way.
 
@@ -76,6 +76,7 @@ The proofs don't rule out a crash. They cover what each action does and how the 
 - The cost in a miss's message, the sum in the logbook, and that a hunt which was saved before misses had a cost still opens.
 - The keys, the help, that a tip asked for between sightings shows the nearest, and the wrong note of a near miss.
 - That whatever the screen showed without "Not saved" outlasts a kill, a power cut or a failing disk, on a simulated machine, and so does a hunt that you left with one q. Kills, locks and a folder that comes and goes are also tried on the built program.
+- That the screen has mentioned any mark that's set, in this sitting. This is tried on generated keys and restarts.
 - Which hunt a start resumes, the order of `--list`, and the messages and exit codes.
 
 ## What's checked at run time

@@ -20,7 +20,10 @@ fn refusal_text(refusal: Refusal) -> Text {
 fn notice_text(notice: Notice, app: App, columns: Int) -> Text? {
   match notice {
     :welcome => "The piece opens with the tune. Press Space on its first and last notes."
-    :welcome_back => "Welcome back: {progress.summary(app)}."
+    :welcome_back => {
+      reminder = if app.mark is none { "" } else { " A mark is set (Esc cancels)." }
+      "Welcome back: {progress.summary(app)}.{reminder}"
+    }
     :help => "Press any key to go back."
     :confirm_quit => quit_question
     :verdict(:found(find)) => {

@@ -839,6 +839,16 @@ test "a resumed hunt's greeting says that a mark is set, though it's off the scr
   expect game.answer(" ").1 == "10 points" and game.app.mark == game.app.cursor.note
 }
 
+test "the longest greeting fits the smallest screen" {
+  var game = Game.new((72, 16), 105)
+  _ = game.press("+")
+  for found in copy game.app.sightings[1..] { game.mark_ends(found) }
+  game.tap(' ')
+  game = game.resumed()
+  expect game.answer("").0
+    == "Welcome back: 23 of 24 found, {game.app.hunt.score()} points. A mark is set (Esc cancels)."
+}
+
 type Step = key(u8) | space | come_back
 type Steps = List<Step> where it.size <= 24
 
