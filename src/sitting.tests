@@ -499,3 +499,16 @@ test "whatever became of her last save, one q on any page either keeps all of he
     }
   })
 }
+
+const cant_reach = "Can't reach your saved hunts. This new one may never be saved."
+
+test "a start with the folder blocked says so, and the hunt resumes once it's back" with scenarios {
+  on_a_machine(() => {
+    quit(play_small("--piece 105", two_finds, "17 points"))
+    block_folder()
+    for arguments in ["--piece 105", "--new", ""] { quit(play_small(arguments, "", cant_reach)) }
+    put_folder_back()
+    quit(play_small("--piece 105", "", "Welcome back: 2 of 24 found, 17 points."))
+    quit(play_small("--piece 105 --saves not/yet", "", "The piece opens"))
+  })
+}
