@@ -1,4 +1,5 @@
 // These tests run the real main, several times over, on a simulated machine.
+import file_details
 import extra/tui
 import server/scenarios {
   CommandResult, HostProcess, becomes_true, main_host, read_file, run_command, start_command,
@@ -510,5 +511,63 @@ test "a start with the folder blocked says so, and the hunt resumes once it's ba
     put_folder_back()
     quit(play_small("--piece 105", "", "Welcome back: 2 of 24 found, 17 points."))
     quit(play_small("--piece 105 --saves not/yet", "", "The piece opens"))
+  })
+}
+
+// `mode` sets the folder's permissions, and `home_mode` those of a home that has no such folder.
+type Obstacle = mode(Int) | home_mode(Int) | link_to_nothing | full_disk
+
+fn put_up(obstacle: Obstacle) {
+  change_files(() => io.make_folders("/home/ann"))
+  match obstacle {
+    :mode(mode) => change_files(() => {
+      io.make_folders(saves_folder)
+      file_details.chmod(saves_folder, mode)
+    })
+    :home_mode(mode) => change_files(() => file_details.chmod("/home/ann", mode))
+    :link_to_nothing => change_files(() => file_details.make_symlink("/mnt/gone", saves_folder))
+    :full_disk => main_host().edit_disk(disk => disk.free_bytes = 0)
+  }
+}
+
+test "however she starts, a new hunt has the usual welcome just if the folder can be made and read"
+    with scenarios {
+  arguments = each("--piece 105", "--new", "")
+  (obstacle, can_look) = each(
+    (Obstacle.mode(0o000), false),
+    (Obstacle.mode(0o300), false),
+    (Obstacle.mode(0o600), false),
+    (Obstacle.mode(0o500), true),
+    (Obstacle.home_mode(0o000), false),
+    (Obstacle.home_mode(0o500), false),
+    (Obstacle.home_mode(0o700), true),
+    (Obstacle.link_to_nothing, false),
+    (Obstacle.full_disk, true),
+  )
+
+  on_a_machine(() => {
+    put_up(obstacle)
+    quit(play_small(arguments, "", if can_look { "The piece opens" } else { cant_reach }))
+  })
+}
+
+test "whichever call to the disk fails at the start, she gets her saved hunt or a warning"
+    with scenarios {
+  set_time_limit(120s)
+  arguments = each("--piece 105", "")
+  on_a_machine(() => {
+    quit(play("--piece 105", opening_find, "+10 plain"))
+
+    // This ends once a start has made all its calls without meeting the fault.
+    var calls_before = 0
+    while main_host().edit_disk(disk => disk.failing_calls.is_empty()) {
+      main_host().edit_disk(disk => disk.failing_calls = [calls_before])
+      game = start_command(arguments, has_terminal: true)
+      answers = ["Welcome back", cant_reach, "is damaged: it can't be read"]
+      expect becomes_true(1s, () => answers.any(text => game.terminal_output().contains(text)))
+      game.signal(:kill)
+      _ = game.wait_for_exit(1s)
+      calls_before += 1
+    }
   })
 }
