@@ -47,6 +47,7 @@
 - A save fails if the file has been damaged meanwhile, or holds a hunt that this game didn't grow from, as when the folder was out of reach at the start. Two hunts are never merged.
 - "Saved last" goes by the order of the saves, even if the clock is set back or the files are copied. Resuming a hunt and leaving it is a save.
 - If the hunt that a start with no piece would resume is open in another game, it says so and exits with 1. It doesn't try the next one.
+- A folder that can be read but not written, or a full disk, gets the usual welcome, and "Not saved" comes with the first find or tip. A hunt that does resume gets "Welcome back", whatever else is wrong with its folder.
 - With no `--saves` and no home folder, the folder counts as unusable. If `--list` can't read a folder that's there, it says why and exits with 1.
 - In the logbook, "plain" counts the sightings that have no disguise at all. Enter makes the cursor's voice her own, and moves a short roll up or down, as a tip does.
 - There's no sound.

@@ -41,6 +41,8 @@ The logbook counts what's still hidden, for free, lists your finds, and gives th
 ## Saved hunts
 Each piece has one saved hunt: your finds, your tips, your misses and your place. A mark comes back too, and the greeting then says that it's set. A hunt is saved at each find, tip or miss that costs you, and when you leave. Hunts live in .hidden-tune in your home folder, or in the folder that `--saves FOLDER` names, so use another folder to replay a piece. Piece 7's hunt is the file piece-7.hunt, and the empty .piece-7.lock beside it keeps a second game out while the piece is open.
 
+If the folder can't be made or read at the start, or there's no home folder, you get a new hunt and the greeting "Can't reach your saved hunts. This new one may never be saved." Two hunts are never merged, so it can't be saved if that piece turns out to have one already.
+
 If a save fails, play goes on, and the title says "Not saved". q always tries to save first, and if it can't, the game stays and asks. A second q tries once more, and leaves either way.
 
 Ctrl-C and signals try one save and leave at once, without asking. If that save fails, you lose whatever isn't in the file. That's the whole hunt if the file was damaged or lost while you played, even though the screen never said "Not saved".
@@ -77,7 +79,7 @@ The proofs don't rule out a crash. They cover what each action does and how the 
 - The keys, the help, that a tip asked for between sightings shows the nearest, and the wrong note of a near miss.
 - That whatever the screen showed without "Not saved" outlasts a kill, a power cut or a failing disk, on a simulated machine, and so does a hunt that you left with one q. Kills, locks and a folder that comes and goes are also tried on the built program.
 - That the screen has mentioned any mark that's set, in this sitting. This is tried on generated keys and restarts.
-- Which hunt a start resumes, the order of `--list`, and the messages and exit codes.
+- Which hunt a start resumes, its warning if it can't look for one, the order of `--list`, and the messages and exit codes.
 
 ## What's checked at run time
 That each of the composer's notes fits in the piece and covers no other, that the piece has its opening note, that a tune's two ends differ in pitch and in length, that both notes of a claim are in the piece, and that a scroll or a jump finds a note for the cursor.

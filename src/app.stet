@@ -32,6 +32,7 @@ pub type Action =
 pub type Notice =
   | welcome
   | welcome_back
+  | out_of_reach
   | verdict(Verdict)
   | tip(Sighting)
   | revisit(Sighting)  // a find that she chose in the logbook
@@ -185,6 +186,11 @@ pub fn App.new(piece_number: u32) -> App {
     own_voice: opening.voice,
     camera: Camera { zoom: :sixteenth, left: 0, columns: camera.min_columns },
   }
+}
+
+// The game couldn't look for a saved hunt, so there may be one that this can never replace.
+pub fn App.new_with_warning(piece_number: u32) -> App {
+  App { ..App.new(piece_number), notice: :out_of_reach }
 }
 
 pub fn App.snapshot(self) -> Snapshot {

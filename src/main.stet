@@ -69,11 +69,13 @@ pub fn main() -> u8 {
     return 0
   }
 
-  play(folder, options.piece else sitting.choose_piece(folder, options.new))
+  play(folder, options)
 }
 
-fn play(folder: Path?, piece_number: u32) -> u8 {
-  var app = sitting.begin(folder, piece_number) catch e { return io.report(1, "hidden-tune: {e}") }
+fn play(folder: Path?, options: Options) -> u8 {
+  var app = sitting.begin(folder, options.piece, options.new) catch e {
+    return io.report(1, "hidden-tune: {e}")
+  }
 
   ending = run_on_screen(edit app, folder) catch e {
     return io.report(1, "hidden-tune: can't use the terminal: {e}")

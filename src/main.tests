@@ -57,6 +57,7 @@ test "the roll is drawn without color under NO_COLOR, and only then" {
 
 test "Ctrl-Z and Ctrl-L are left to the terminal" {
   run_as_written()
+  Env.arguments = ["--saves", "saves"]
   Stdin.after(1s, each("\x1a", "\x0c"))
   Stdin.after(2s, "q")
 
@@ -64,8 +65,9 @@ test "Ctrl-Z and Ctrl-L are left to the terminal" {
   expect main() == 0 and Stdout.out.utf8_lossy().count("Press Space on") == 2
 }
 
-test "with no home folder she can play, and is told why her tip isn't saved" {
+test "with no home folder she's warned but can play, and is told why her tip isn't saved" {
   run_as_written()
   Stdin.after(1s, "tqq")
   expect main() == 1 and Log.lines.any(line => line.contains("there's no home folder"))
+  expect Stdout.out.contains("Can't reach your saved hunts. This new one may never be saved.")
 }

@@ -24,19 +24,20 @@ pub fn each_hunt(folder: Path, piece_numbers: [u32], visit: fn(App)) {
   }
 }
 
-// Returns the unfinished hunt that was saved last, or else a random piece that has nothing saved.
-pub fn choose_piece(folder: Path?, wants_new: Bool) -> u32 {
-  path = folder else return random_piece([])
-  saved = saves.last_saved_first(path) catch _ { return random_piece([]) }
+// Returns the unfinished hunt that was saved last, or else a random piece that has nothing saved,
+// and whether it could look at every hunt.
+fn choose_piece(folder: Path, wants_new: Bool) -> (u32, Bool) {
+  saved = saves.last_saved_first(folder) catch _ { return (random_piece([]), false) }
 
   var unfinished = List<u32>()
-  each_hunt(path, saved, app => if not app.is_complete() {
+  each_hunt(folder, saved, app => if not app.is_complete() {
     unfinished.push(app.piece_number)
   }) catch _ {
-    return random_piece(saved)
+    return (random_piece(saved), false)
   }
 
-  if not wants_new and unfinished.first() is some(number) { number } else { random_piece(saved) }
+  if not wants_new and unfinished.first() is some(number) { return (number, true) }
+  (random_piece(saved), true)
 }
 
 // It's short enough to remember, or to pass to a friend.
@@ -48,14 +49,34 @@ fn random_piece(taken: [u32]) -> u32 {
   number
 }
 
-// Resumes the piece's hunt, or begins it. If the folder is unusable, she plays anyway.
-pub fn begin(folder: Path?, piece_number: u32) -> App {
-  path = folder else return App.new(piece_number)
+// Resumes or begins the piece that she named, or else chooses one. If the folder is out of reach,
+// she's warned and plays anyway.
+pub fn begin(folder: Path?, named: u32?, wants_new: Bool) -> App {
+  path = folder else return App.new_with_warning(named else random_piece([]))
+  (piece_number, could_look) = if named is some(number) {
+    (number, true)
+  } else {
+    choose_piece(path, wants_new)
+  }
 
   // A folder that can't be changed may still have a hunt to resume.
   prepare(path, piece_number) catch io.Error(_) {}
-  saved = saves.load(path, piece_number) catch io.Error(_) { none }
-  saved else App.new(piece_number)
+  saved = saves.load(path, piece_number) catch io.Error(_) {
+    return App.new_with_warning(piece_number)
+  }
+
+  if saved is some(app) { return app }
+  if could_look and can_read(path) {
+    App.new(piece_number)
+  } else {
+    App.new_with_warning(piece_number)
+  }
+}
+
+// This is false for a missing folder too, such as one that couldn't be made.
+fn can_read(folder: Path) -> Bool {
+  _ = io.list_names(folder) catch _ { return false }
+  true
 }
 
 pub fn save(folder: Path?, hunt: Snapshot) {

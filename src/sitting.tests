@@ -170,7 +170,7 @@ test "if the folder is an ordinary file, she plays on, and q asks and then says 
     with scenarios {
   on_a_machine(() => {
     write_file("notes", "mine")
-    quit(play("--saves notes", "", "The piece opens"))
+    quit(play("--saves notes", "", cant_reach))
 
     game = play("--piece 105 --saves notes", opening_find, "+10 plain")
     press(game, "", "Not saved")
@@ -213,7 +213,7 @@ test "a hunt that was out of reach at the start isn't replaced by the one she be
     quit(play("--piece 105", two_finds, "17 points"))
     saved = read_file(saved_105)
     main_host().edit_disk(disk => disk.denied = ["/home/ann/.hidden-tune", saved_105])
-    game = play("--piece 105", "", "The piece opens")
+    game = play("--piece 105", "", cant_reach)
     main_host().edit_disk(disk => disk.denied = [])
     press(game, opening_find, "Not saved")
     game.type_text("qq")

@@ -24,6 +24,7 @@ fn notice_text(notice: Notice, app: App, columns: Int) -> Text? {
       reminder = if app.mark is none { "" } else { " A mark is set (Esc cancels)." }
       "Welcome back: {progress.summary(app)}.{reminder}"
     }
+    :out_of_reach => "Can't reach your saved hunts. This new one may never be saved."
     :help => "Press any key to go back."
     :confirm_quit => quit_question
     :verdict(:found(find)) => {

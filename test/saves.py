@@ -57,7 +57,7 @@ assert listing.returncode == 0 and "piece-7.hunt" in listing.stderr, listing
 
 # A save makes the folder and takes the piece, if the folder was unusable or has been removed.
 open("saves", "w").close()
-game = Game("--piece", "105", "--saves", "saves/new").press("", "The piece opens")
+game = Game("--piece", "105", "--saves", "saves/new").press("", "Can't reach your saved hunts")
 game.press(FIND, "Not saved")
 os.remove("saves")
 game.press("t", "The cursor is in one")
