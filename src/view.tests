@@ -877,3 +877,12 @@ test "she never has a mark that the screen hasn't mentioned in this sitting" (
     expect was_told == (game.app.mark is not none)
   }
 }
+
+test "Enter as an answer to q's question isn't a miss, though the next Enter is" {
+  var game = Game { ..Game.new((72, 16), 105), can_save: false }
+  screen = game.press("{opening_find} {right}").text()
+  expect game.answer("q\r")
+    == ("alto E4, bar 3   Now mark the other end, or press Esc.", "10 points")
+  for key in [" ", "t", "f", right, "\x1b"] { expect game.press("q{key}").text() == screen }
+  expect game.answer("\r") == ("-2 {not_the_tune}", "8 points")
+}
