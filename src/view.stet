@@ -104,6 +104,16 @@ fn press(edit app: App, key: Key, mods: Mods, save: fn(Snapshot) -> Bool) {
   // A new find, tip or miss is saved before this returns, and so before it's drawn.
   claim if app.hunt != old app.hunt { App.save_with called }
 
+  // A key that closes the help or takes q's question back does nothing else.
+  claim if old app.notice == :help
+      or (old app.notice == :confirm_quit and (key, mods) != (:char('q'), :plain)) {
+    app.notice is none
+      and app.snapshot() == (old app).snapshot()
+      and app.logbook_row == old app.logbook_row
+      and app.is_unsaved == old app.is_unsaved
+      and press_quit never called
+  }
+
   // Any key but a second q takes the question back.
   is_quit = key is :char('q') and mods is :plain
   if app.notice == :confirm_quit and not is_quit { app.dismiss_notice() }
