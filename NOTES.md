@@ -14,6 +14,7 @@
 11. My score is always my finds' points less what my misses cost me, and is never below 0.
 12. No pair of notes costs me twice, and the two ends of a real sighting never cost me anything.
 13. One press of q never ends the game unless all my finds, tips and misses are saved at that moment.
+14. A key that takes q's question back changes no find, tip, miss, mark or place.
 
 ## Other rules that a player would notice
 - Intervals are counted in steps of the C major scale, so any third matches any other third.

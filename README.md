@@ -43,7 +43,7 @@ Each piece has one saved hunt: your finds, your tips, your misses and your place
 
 If the folder can't be made or read at the start, or there's no home folder, you get a new hunt and the greeting "Can't reach your saved hunts. This new one may never be saved." Two hunts are never merged, so it can't be saved if that piece turns out to have one already.
 
-If a save fails, play goes on, and the title says "Not saved". q always tries to save first, and if it can't, the game stays and asks. A second q tries once more, and leaves either way.
+If a save fails, play goes on, and the title says "Not saved". q always tries to save first, and if it can't, the game stays and asks. A second q tries once more, and leaves either way. Any other key takes the question back and does nothing else, though Ctrl-C, Ctrl-Z and Ctrl-L keep their meanings.
 
 Ctrl-C and signals try one save and leave at once, without asking. If that save fails, you lose whatever isn't in the file. That's the whole hunt if the file was damaged or lost while you played, even though the screen never said "Not saved".
 
@@ -65,6 +65,7 @@ The proofs don't rule out a crash. They cover what each action does and how the 
 - **Seeing it with no tip.** Zoom until a sighting is 32 to 48 columns wide, with its start on the screen. As you step along it with the arrow keys, its start stays in view. When you reach its last note, all eight are within the width, each at least two columns wide, even on the smallest screen. That each planted tune has such a zoom, and that the keys reach its notes, is only tested.
 - **Coming back.** Once a hunt has a find or a tip, what the game keeps of it is enough to resume with the same finds, tips, misses, score, cursor, own voice, view and mark. Writing that to the file and reading it back are only tested. Whatever a file holds, a resumed hunt has only real sightings as finds, each once, no pair that cost twice, no charge for a real sighting's ends and no score below 0.
 - **Saving.** A new find, a new tip or a miss that costs you counts as unsaved at first, and the key that made it asks for a save. Unless its question is already showing, q asks for a save of your hunt as it is then, and quits exactly if that's reported to have worked. Otherwise it puts the question, and the hunt counts as unsaved. A second q quits. That a save which is reported to have worked has put your latest move in the file, that a second q tries again, that only a successful one clears "Not saved", and that the lock keeps a second game out are only tested.
+- **Taking q's question back.** A key that does so, or that closes the help, changes no find, tip, miss, mark or place, and doesn't open, close or move in the logbook, or quit.
 - **The logbook.** Nothing that you do in it changes your finds, tips, misses or mark. Its list has each find once, by where it starts, and showing one goes to the view that a tip would. The sightings that it counts are exactly the hidden ones, each taken to be plain, upside down, backward, stretched, quickened or shared exactly when it is. Adding them up, and the order on a tie, are only tested.
 - **Listing.** The code that lists your hunts can only read files.
 

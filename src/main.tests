@@ -71,3 +71,12 @@ test "with no home folder she's warned but can play, and is told why her tip isn
   expect main() == 1 and Log.lines.any(line => line.contains("there's no home folder"))
   expect Stdout.out.contains("Can't reach your saved hunts. This new one may never be saved.")
 }
+
+test "Ctrl-C, Ctrl-Z and Ctrl-L keep their meanings while q's question is showing" {
+  run_as_written()
+  (key, exit_code, times_drawn) = each(("\x03", 130, 1), ("\x1a", 1, 2), ("\x0c", 1, 2))
+  Stdin.after(1s, "tq")
+  Stdin.after(2s, key)
+  Stdin.after(3s, "q")
+  expect Int(main()) == exit_code and Stdout.out.utf8_lossy().count("Press q again") == times_drawn
+}

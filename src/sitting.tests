@@ -183,7 +183,7 @@ test "if the folder is an ordinary file, she plays on, and q asks and then says 
 }
 
 test "after a full disk, the next save keeps everything" with scenarios {
-  (keys, expected) = each(("q", "Piece 105: 2 of"), ("t", "The cursor is in one"))
+  (keys, expected) = each(("q", "Piece 105: 2 of"), ("xt", "The cursor is in one"))
   on_a_machine(() => {
     main_host().edit_disk(disk => disk.free_bytes = 0)
     first = play("--piece 105", "{two_finds}q", "Press q again")

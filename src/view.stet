@@ -114,11 +114,8 @@ fn press(edit app: App, key: Key, mods: Mods, save: fn(Snapshot) -> Bool) {
       and press_quit never called
   }
 
-  // Any key but a second q takes the question back.
   is_quit = key is :char('q') and mods is :plain
-  if app.notice == :confirm_quit and not is_quit { app.dismiss_notice() }
-
-  if app.notice == :help {
+  if app.notice == :help or (app.notice == :confirm_quit and not is_quit) {
     app.dismiss_notice()
   } else if is_quit {
     press_quit(edit app, save)

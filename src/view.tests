@@ -650,9 +650,11 @@ test "an empty logbook says so and has nothing to choose, and q quits from it" {
   expect game.session.has_quit()
 }
 
-test "q asks first in the logbook too, and any other key takes the question back" {
-  var game = Game { ..Game.new(), can_save: false }
-  expect game.press(" lllllll qfqkqxq").text().contains("Press q again")
+test "q asks first in the logbook too, and any other key only takes the question back" {
+  var game = Game { ..Game.new((72, 16), 105), can_save: false }
+  page = game.press("{two_finds}f").text()
+  for key in ["k", "x", "\r", "f", "\x1b"] { expect game.press("q{key}").text() == page }
+  expect game.press("q").text().contains("Press q again")
   expect not game.session.has_quit()
   _ = game.press("q")
   expect game.session.has_quit()
@@ -707,7 +709,7 @@ test "the logbook counts what's still hidden, under each kind that's true of it"
 test "every page says Not saved until a later save has kept everything" {
   var game = Game { ..Game.new((72, 16), 4_294_967_295), can_save: false }
   expect not game.press("").text().contains("Not saved")
-  for keys in [each("t", " lllllll "), "l", "?", "x", "f", "q", "f"] {
+  for keys in [each("t", " lllllll "), "l", "?", "x", "f", "q", "f", "f"] {
     expect game.press(keys).text().contains("Not saved")
   }
 
