@@ -1,6 +1,6 @@
 #!/usr/bin/env python3
 # Tries the built program, PROGRAM, against real files, locks and signals.
-import fcntl, json, os, pty, re, select, shutil, signal, struct, subprocess, termios
+import fcntl, json, os, pty, re, select, shutil, signal, struct, subprocess, tempfile, termios
 
 PROGRAM = os.environ["PROGRAM"]
 os.environ.update(HOME=os.path.abspath("home"), TERM="xterm")
@@ -9,8 +9,10 @@ FIND = " lllllll "
 
 class Game:
     def __init__(self, *arguments):
+        self.errors = tempfile.TemporaryFile()
         self.pid, self.terminal = pty.fork()
         if self.pid == 0:
+            os.dup2(self.errors.fileno(), 2)
             fcntl.ioctl(0, termios.TIOCSWINSZ, struct.pack("4H", 24, 80, 0, 0))
             os.execv(PROGRAM, [PROGRAM, *arguments])
 
@@ -23,14 +25,26 @@ class Game:
             output += os.read(self.terminal, 65536)
         return self
 
-    def stop(self, kind):
-        os.kill(self.pid, kind)
+    def exit_code(self):
         try:
-            while os.read(self.terminal, 65536):
-                pass
+            while True:
+                assert select.select([self.terminal], [], [], 30)[0], "it didn't exit"
+                if not os.read(self.terminal, 65536):
+                    break
         except OSError:  # The terminal has closed.
             pass
-        assert os.waitstatus_to_exitcode(os.waitpid(self.pid, 0)[1]) == -kind
+        return os.waitstatus_to_exitcode(os.waitpid(self.pid, 0)[1])
+
+    def stop(self, kind):
+        os.kill(self.pid, kind)
+        assert self.exit_code() == -kind
+
+    # One q has to exit with 0, with nothing on standard error.
+    def quit(self):
+        os.write(self.terminal, b"q")
+        assert self.exit_code() == 0
+        errors = os.pread(self.errors.fileno(), 65536, 0)
+        assert errors == b"", errors
 
 
 def run(*arguments):
@@ -54,6 +68,27 @@ assert run("--list").stdout == "Piece 105: 1 of 24 found, 5 points.\n"
 os.mkfifo("home/.hidden-tune/piece-7.hunt")
 listing = run("--list")
 assert listing.returncode == 0 and "piece-7.hunt" in listing.stderr, listing
+
+# A hunt's file that's a link is refused in one line, wherever it points, and troubles no other piece.
+for folder, target, exists in [("outward", "../moved", True), ("inward", "moved", True), ("broken", "../nothing", False)]:
+    saves, link = ("--saves", folder), f"{folder}/piece-105.hunt"
+    Game("--piece", "105", *saves).press("", "Piece 105").press(FIND, "+10").quit()
+    hunt = open(link).read()
+    os.rename(link, f"{folder}/{target}" if exists else "elsewhere")
+    os.symlink(target, link)
+
+    refusal = f"hidden-tune: the saved hunt {link} is a link: put the file itself there, or link the whole folder\n"
+    start, listing = run("--piece", "105", *saves), run("--list", *saves)
+    assert (start.returncode, start.stdout, start.stderr) == (1, "", refusal), start
+    assert (listing.returncode, listing.stdout, listing.stderr) == (0, "No saved hunts.\n", refusal), listing
+    Game("--piece", "23", *saves).press("", "Piece 23").press(FIND, "+10").quit()
+    assert os.readlink(link) == target
+    assert open(link).read() == hunt if exists else not os.path.exists(link)
+
+# A linked folder works.
+Game("--piece", "105", "--saves", "real").press("", "Piece 105").press(FIND, "+10").quit()
+os.symlink("real", "linked")
+Game("--saves", "linked").press("", "Welcome back: 1 of 24 found, 10 points.").quit()
 
 # A save makes the folder and takes the piece, if the folder was unusable or has been removed.
 open("saves", "w").close()
