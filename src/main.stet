@@ -30,6 +30,26 @@ Options is cli.Cli { piece as "-p --piece NUMBER", saves as "--saves FOLDER" }
 // A hunt is only written by the one function that checks it first.
 claim never uses files except [files.read, io.make_folders, piece_lock.hold, saves.store]
 
+// No file in the folder is opened or saved until it has been seen not to be a link.
+claim before io.read(path, _) inside saves.read { was_no_link(path) }
+claim before io.save(path, _, _) inside saves.store { was_no_link(path) }
+claim before io.open_to_write(path, _, _) inside piece_lock.hold { was_no_link(path) }
+
+claim never uses files except [
+  io.stat_no_follow,
+  io.list_names,
+  io.make_folders,
+  io.read,
+  io.save,
+  io.open_to_write,
+  io.File.lock,
+  io.File.stat,
+]
+
+spec fn was_no_link(path: Path) -> Bool {
+  last io.stat_no_follow(path) returned stat and stat?.kind != :link
+}
+
 // How long the program has to finish after a signal such as SIGTERM.
 const time_to_stop = 5s
 
