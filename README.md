@@ -49,6 +49,8 @@ Ctrl-C and signals try one save and leave at once, without asking. If that save 
 
 A damaged hunt is named on standard error and never changed, so move its file away to begin that piece again.
 
+A hunt's file can't be a symbolic link, wherever it points. The game treats one as it does a damaged hunt, and never changes it or its target. Put the file itself there, or link the whole folder, which works.
+
 ## What's proved
 The proofs don't rule out a crash. They cover what each action does and how the notes are laid out. Which key does which action, and what's then painted or printed, are only tested.
 
@@ -67,6 +69,7 @@ The proofs don't rule out a crash. They cover what each action does and how the 
 - **Saving.** A new find, a new tip or a miss that costs you counts as unsaved at first, and the key that made it asks for a save. Unless its question is already showing, q asks for a save of your hunt as it is then, and quits exactly if that's reported to have worked. Otherwise it puts the question, and the hunt counts as unsaved. A second q quits. That a save which is reported to have worked has put your latest move in the file, that a second q tries again, that only a successful one clears "Not saved", and that the lock keeps a second game out are only tested.
 - **Taking q's question back.** A key that does so, or that closes the help, changes no find, tip, miss, mark or place, and doesn't open, close or move in the logbook, or quit.
 - **The logbook.** Nothing that you do in it changes your finds, tips, misses or mark. Its list has each find once, by where it starts, and showing one goes to the view that a tip would. The sightings that it counts are exactly the hidden ones, each taken to be plain, upside down, backward, stretched, quickened or shared exactly when it is. Adding them up, and the order on a tie, are only tested.
+- **Links.** The game opens or saves a hunt's file or its lock only after seeing that it isn't a link. What it says of a link, and that a linked folder works, are only tested.
 - **Listing.** The code that lists your hunts can only read files.
 
 ## What's only tested

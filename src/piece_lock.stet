@@ -23,7 +23,10 @@ pub fn Holder.keep(edit self, take file: io.File, stat: io.Stat) { @held = (file
 // Each save asks again, since the folder may have been unusable or been replaced meanwhile.
 pub fn hold(folder: Path, piece_number: u32) {
   path: Path = "{folder}/.piece-{piece_number}.lock"
-  if io.stat(path) is some(stat) and HeldLock.is_on(stat) { return }
+  if io.stat_no_follow(path) is some(stat) {
+    if stat.kind is :link { fail io.error(path, :link) }
+    if HeldLock.is_on(stat) { return }
+  }
 
   file = io.open_to_write(path, durable: false)
   file.lock(wait: 0s) catch io.Error { reason: :busy, .. } { fail OpenElsewhere { piece_number } }

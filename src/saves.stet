@@ -21,6 +21,15 @@ pub Damaged is Shown {
   }
 }
 
+// It's treated as a damaged hunt is, wherever it points.
+pub data Linked { path: Text }
+
+pub Linked is Shown {
+  fn text(self) -> LogLine {
+    "the saved hunt {@path} is a link: put the file itself there, or link the whole folder"
+  }
+}
+
 // Saving would erase some of a hunt that this game didn't grow from.
 pub data OtherHunt { path: Text }
 
@@ -40,7 +49,11 @@ fn piece_numbers(folder: Path) -> List<u32> {
   })
 }
 
-fn read(path: Path) -> SavedHunt {
+// Returns none if there's no such file.
+fn read(path: Path) -> SavedHunt? {
+  stat = try io.stat_no_follow(path)
+  if stat.kind is :link { fail Linked { path: path.display() } }
+
   contents = io.read(path, max_file_bytes) catch e {
     fail Damaged { path: path.display(), reason: "it can't be read ({e.reason})" }
   }
@@ -55,9 +68,7 @@ pub fn load(folder: Path, piece_number: u32) -> App? {
   claim never uses files except [files.read]
 
   path = path_of(folder, piece_number)
-  if io.stat_no_follow(path) is none { return none }
-
-  saved = read(path).hunt
+  saved = (try read(path)).hunt
   if saved.piece_number == piece_number and App.resume(saved) is some(app) { return app }
   fail Damaged { path: path.display(), reason: "it holds what play couldn't produce" }
 }
@@ -65,7 +76,7 @@ pub fn load(folder: Path, piece_number: u32) -> App? {
 // Returns when each piece was saved, or 0 if its file doesn't say.
 fn save_times(folder: Path) -> List<(u32, Int)> {
   piece_numbers(folder)
-    .map(number => (number, (read(path_of(folder, number)).saved_at) catch _ { 0 }))
+    .map(number => (number, (read(path_of(folder, number))?.saved_at else 0) catch _ { 0 }))
 }
 
 // Returns the pieces that have a file, damaged or not.
@@ -90,10 +101,11 @@ pub fn store(folder: Path, hunt: Snapshot) {
 
   claim never uses files except [files.read, io.save]
 
+  saved_at = next_save_time(folder)
   path = path_of(folder, hunt.piece_number)
   if load(folder, hunt.piece_number) is some(app) and not hunt.continues(app.snapshot()) {
     fail OtherHunt { path: path.display() }
   }
 
-  io.save(path, json.encode(SavedHunt { saved_at: next_save_time(folder), hunt }))
+  io.save(path, json.encode(SavedHunt { saved_at, hunt }))
 }

@@ -47,12 +47,25 @@ test "whichever number in a file is changed, it scores the same or is damaged" {
   }
 }
 
-test "another piece's hunt, a folder or a broken link in a hunt's place is damaged" {
+test "another piece's hunt or a folder in a hunt's place is damaged" {
   store(".", after_finds(105, [0]).snapshot())
   Fs.files["piece-1.hunt"] = Fs.files[file]
   io.make_folders("piece-2.hunt")
-  file_details.make_symlink("nowhere", "piece-3.hunt")
-  expect load(".", u32(each(1..4))) fails Damaged { .. }
+  expect load(".", u32(each(1..3))) fails Damaged { .. }
+}
+
+test "a link in a hunt's place is refused wherever it points, and it and its target are kept" {
+  (moved_to, target) = each(("moved", "moved"), ("/tmp/moved", "/tmp/moved"), ("moved", "nowhere"))
+  store(".", after_finds(105, [0]).snapshot())
+  contents = copy Fs.files[file]
+  Fs.files[moved_to] = contents
+  io.remove("piece-105.hunt")
+  file_details.make_symlink(system.any_path(target), "piece-105.hunt")
+
+  expect load(".", 105) fails Linked { .. }
+  expect store(".", after_finds(105, [0, 1]).snapshot()) fails Linked { .. }
+  expect io.stat_no_follow("piece-105.hunt")?.kind == :link
+  expect Fs.files[moved_to] == contents and not Fs.files.has("nowhere")
 }
 
 test "a save never erases a saved find or tip, or halves a saved find" {

@@ -12,11 +12,12 @@ pub NoFolder is Shown {
   fn text(self) -> LogLine { "there's no home folder, so name a folder with --saves" }
 }
 
-// Visits these pieces' hunts, and passes over a damaged one with a warning.
+// Visits these pieces' hunts, and passes over a damaged or linked one with a warning.
 pub fn each_hunt(folder: Path, piece_numbers: [u32], visit: fn(App)) {
   for number in piece_numbers {
-    saved = saves.load(folder, number) catch saves.Damaged(damaged) {
-      Log.line("hidden-tune: {damaged}")
+    saved = saves.load(folder, number) catch e {
+      if e is io.Error(unusable) { fail unusable }
+      Log.line("hidden-tune: {e}")
       continue
     }
 

@@ -1,5 +1,6 @@
 // These tests run the real main, several times over, on a simulated machine.
 import file_details
+import system
 import extra/tui
 import server/scenarios {
   CommandResult, HostProcess, becomes_true, main_host, read_file, run_command, start_command,
@@ -569,5 +570,45 @@ test "whichever call to the disk fails at the start, she gets her saved hunt or 
       _ = game.wait_for_exit(1s)
       calls_before += 1
     }
+  })
+}
+
+const is_a_link = "{saved_105} is a link: put the file itself there, or link the whole folder"
+
+// Moves a file out of the folder, and leaves a link to it.
+fn leave_link(name: Str) {
+  change_files(() => {
+    io.rename("{saves_folder}/{name}", "/home/ann/{name}")
+    file_details.make_symlink(system.any_path("/home/ann/{name}"), "{saves_folder}/{name}")
+  })
+}
+
+test "every start names a linked hunt once and passes over it, even if its lock is linked too"
+    with scenarios {
+  links_lock = each(false, true)
+  on_a_machine(() => {
+    quit(play_small("--piece 105", opening_find, "+10 plain"))
+    leave_link("piece-105.hunt")
+    if links_lock { leave_link(".piece-105.lock") }
+    warning = "hidden-tune: the saved hunt {is_a_link}\n"
+    expect run_command("--piece 105") == CommandResult { exit_code: 1, stderr: warning }
+    for arguments in ["", "--new"] {
+      other = play(arguments, "", "The piece opens")
+      expect not frame(other).text().contains("Piece 105 ")
+      press(other, opening_find, "+10 plain")
+      quit(other)
+      expect other.terminal_output().count(is_a_link) == 1
+    }
+  })
+}
+
+test "if the hunt or its lock becomes a link during play, q asks and then names it" with scenarios {
+  (name, reason) = each(("piece-105.hunt", is_a_link), (".piece-105.lock", ".piece-105.lock"))
+  on_a_machine(() => {
+    game = play("--piece 105", opening_find, "+10 plain")
+    leave_link(name)
+    quit_is_questioned(game)
+    game.type_text("q")
+    expect game.wait_for_exit(1s) == 1 and game.terminal_output().contains(reason)
   })
 }
