@@ -147,6 +147,8 @@ fn press_quit(edit app: App, save: fn(Snapshot) -> Bool) {
       and app.is_unsaved
       and app.notice == :confirm_quit)
 
+  claim app.snapshot() == (old app).snapshot()
+
   if app.notice == :confirm_quit or app.save_with(save) {
     ui.quit()
   } else {
