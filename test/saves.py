@@ -116,3 +116,5 @@ for _ in range(24):
 game = Game(*LARGEST).press("", "Welcome back: All 24 found")
 game.press("+++++++g" + " l " * 300, "All 24 found, 0 points").stop(signal.SIGKILL)
 assert run("--list", "--saves", "largest").stdout == "Piece 105: All 24 found, 0 points.\n"
+Game(*LARGEST).press("", "Welcome back").press("\x7f ", "Now mark").quit()
+Game(*LARGEST).press("", "All 24 found, 0 points. A mark is set (Esc cancels).").quit()
