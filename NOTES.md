@@ -42,10 +42,11 @@
 - Under NO_COLOR the voices look alike, and finds are brighter than the other notes.
 - A hunt is saved before the screen shows a new find, a miss that costs something or any tip, and on leaving by q, Ctrl-C or a signal. One with no find and no tip isn't saved. One that was saved before misses had a cost has no misses.
 - The screen says "Not saved" once a new find, a new tip, a miss's cost or q has failed to save, and until a save works. Taking q's question back doesn't clear it.
-- q saves first and asks if that fails, even with nothing new to save, in a finished hunt, in the logbook and on a screen that's too small. With no find and no tip, it leaves at once. In the help, it only closes the help.
+- q saves first and asks if that fails, even with nothing new to save, in a finished hunt, in the logbook and on a screen that's too small. With no find and no tip, it leaves at once. In the help, it only closes the help. A screen that's too small ignores the game's other keys, so the question stays there.
 - The score is printed on the way out. If the last save fails, standard error says why, and the second q exits with 1. Ctrl-C leaves at once, with exit code 130 either way.
 - A saved hunt is damaged if it can't be read, is cut short, or holds what play couldn't produce: another piece's hunt, no find and no tip, a find or a tip that's no sighting or is there twice, a miss that couldn't have cost what it did, a cursor or a mark on no note, or a view that's off the piece or hides the cursor. It's never changed, and its piece is never the random one. `--new` warns of it too.
-- A save fails if the piece's lock file is a link, wherever it points, or if the hunt's file has been damaged or made a link meanwhile, or holds a hunt that this game didn't grow from, as when the folder was out of reach at the start. Two hunts are never merged.
+- A save fails if the hunt's file has been damaged or made a link meanwhile, or holds a hunt that this game didn't grow from, as when the folder was out of reach at the start. Two hunts are never merged.
+- If a piece's lock file is a link, wherever it points, its hunt resumes but can't be saved until the link is removed.
 - "Saved last" goes by the order of the saves, even if the clock is set back or the files are copied. Resuming a hunt and leaving it is a save.
 - If the hunt that a start with no piece would resume is open in another game, it says so and exits with 1. It doesn't try the next one.
 - A folder that can be read but not written, or a full disk, gets the usual welcome, and "Not saved" comes with the first find or tip. A hunt that does resume gets "Welcome back", whatever else is wrong with its folder.

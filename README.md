@@ -81,7 +81,7 @@ The proofs don't rule out a crash. They cover what each action does and how the 
 - The count and the score as the title shows them, which are compared with a plain tally.
 - The cost in a miss's message, the sum in the logbook, and that a hunt which was saved before misses had a cost still opens.
 - The keys, the help, that a tip asked for between sightings shows the nearest, and the wrong note of a near miss.
-- That whatever the screen showed without "Not saved" outlasts a kill, a power cut or a failing disk, on a simulated machine, and so does a hunt that you left with one q. Kills, locks and a folder that comes and goes are also tried on the built program.
+- That whatever the screen showed without "Not saved" outlasts a kill, a power cut or a failing disk, on a simulated machine, and so does a hunt that you left with one q. Kills, locks, links and a folder that comes and goes are also tried on the built program.
 - That the screen has mentioned any mark that's set, in this sitting. This is tried on generated keys and restarts.
 - Which hunt a start resumes, its warning if it can't look for one, the order of `--list`, and the messages and exit codes.
 

@@ -101,8 +101,9 @@ fn play(folder: Path?, options: Options) -> u8 {
     return io.report(1, "hidden-tune: can't use the terminal: {e}")
   }
 
-  // This comes before the score, since a terminal that has closed can't be printed to.
   was_saved_by_q = ending is :quit and not app.is_unsaved
+
+  // This comes before the score, since a terminal that has closed can't be printed to.
   failure = if was_saved_by_q { none } else { try_save(folder, app.snapshot()) }
   Console.print(score_line(app))
   if failure is some(reason) { Log.line(reason) }
