@@ -1,4 +1,4 @@
-import ./helpers { walk_to }
+import ./helpers { claim_sighting, walk_to }
 
 fn after(actions: [Action]) -> App {
   var app = App.new(1)
@@ -44,11 +44,7 @@ test "a player who follows the tips sees each sighting whole, and finds them all
     some(:tip(hidden)) = copy app.notice else panic("there's no tip")
     expect app.camera.column_of(hidden.first().start) >= 0
     expect app.camera.column_of(hidden.last().end()) <= app.camera.columns
-    for end in [hidden.first(), hidden.last()] {
-      walk_to(edit app, end)
-      app.act(:mark)
-    }
-
+    claim_sighting(edit app, hidden)
     expect app.notice == :verdict(:found(hidden))
   }
 
@@ -62,11 +58,7 @@ test "a sighting that nobody planted is counted in the total, and scores" {
   accident = app.sightings.first_where(found => not planted.has(found))
     else panic("piece 23 no longer has an accident, so choose another")
   expect app.sightings.size == 25
-  for end in [accident.first(), accident.last()] {
-    walk_to(edit app, end)
-    app.act(:mark)
-  }
-
+  claim_sighting(edit app, accident)
   expect app.notice == :verdict(:found(accident)) and app.hunt.score() == 20
 }
 

@@ -1,13 +1,17 @@
 // What the tests of several modules share.
 import ./app { Action, App }
 import ./piece { Note, Piece }
+import ./sighting { Sighting }
 import ./tune { Tune }
 
 // The keys that find any piece's opening tune.
 pub const opening_find = " lllllll "
 
+// A tip leaves the cursor on a sighting's fifth note. These go back to its first, and claim it.
+pub const find_after_tip = "hhhh{opening_find}"
+
 // In piece 105, these find the opening tune for 10 points, and after a tip, a quick one for 7.
-pub const two_finds = " lllllll thhhh lllllll "
+pub const two_finds = "{opening_find}t{find_after_tip}"
 
 // These claim the cursor's note and the next, which are never a sighting's ends.
 pub const guess = " l "
@@ -38,8 +42,14 @@ pub fn piece_of(notes: [Note]) -> Piece {
   piece
 }
 
-// Takes the cursor to a note, as a player would.
+// Takes the cursor to a note, as a player would. It scrolls while that's more than a screen away,
+// and only then picks the voice, since a scroll may borrow another.
 pub fn walk_to(edit app: App, target: Note) {
+  screen = app.camera.columns * app.camera.zoom.ticks_per_column
+  while (target.start - app.cursor.tick).abs() > screen {
+    app.act(if app.cursor.tick < target.start { :page_forward } else { :page_back })
+  }
+
   while Int(app.cursor.note.voice) < Int(target.voice) { app.act(:voice_above) }
   while Int(app.cursor.note.voice) > Int(target.voice) { app.act(:voice_below) }
   while app.cursor.note.start < target.start { app.act(:next_note) }
@@ -50,12 +60,12 @@ pub fn walk_to(edit app: App, target: Note) {
 // Returns a game in which she has claimed these sightings, which are numbered in order of time.
 pub fn after_finds(piece_number: u32, indexes: [Int]) -> App {
   var app = App.new(piece_number)
-  for index in indexes { claim_sighting(edit app, index) }
+  for index in indexes { claim_sighting(edit app, app.sightings[index]) }
   app
 }
 
-pub fn claim_sighting(edit app: App, index: Int) {
-  for end in [app.sightings[index].first(), app.sightings[index].last()] {
+pub fn claim_sighting(edit app: App, found: Sighting) {
+  for end in [found.first(), found.last()] {
     walk_to(edit app, end)
     app.act(:mark)
   }

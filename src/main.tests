@@ -2,6 +2,7 @@
 import sockets { FakeSignals }
 import system { FakeDisk, FakeEnv, FakeLog, FakeStdin, FakeStdout }
 import unix { FakeTerminal }
+import ./helpers { opening_find }
 
 with Env = FakeEnv.new(),
   Fs, Disk, FileInfo, FileControl = FakeDisk.new(),
@@ -40,7 +41,7 @@ test "it says so if there's no terminal" {
 test "--piece chooses the piece, and the score is printed at the end" {
   run_as_written()
   Env.arguments = ["--piece", "7", "--saves", "saves"]
-  Stdin.after(1s, " lllllll ")
+  Stdin.after(1s, opening_find)
   Stdin.after(3s, "q")
   expect main() == 0 and Stdout.out.ends_with("Piece 7: 1 of 24 found, 10 points.\n")
 }

@@ -13,7 +13,7 @@ test "a hunt is loaded as it was stored, and can be stored again as it grows" {
     store(".", app.snapshot())
     expect load(".", 105)?.snapshot() == app.snapshot()
     app.act(:tip)
-    claim_sighting(edit app, 0)
+    claim_sighting(edit app, app.sightings[0])
     make_guesses(edit app, 2)
     app.act(:mark)
   }
@@ -72,7 +72,7 @@ test "a save never erases a saved find or tip, or halves a saved find" {
   var saved = after_finds(105, [0]), halved = App.new(105)
   saved.act(:tip)
   halved.act(:tip)
-  claim_sighting(edit halved, 0)
+  claim_sighting(edit halved, halved.sightings[0])
   (first, second) = each(
     (after_finds(105, [0]), after_finds(105, [1, 2])),
     (saved, after_finds(105, [0, 1])),

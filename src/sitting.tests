@@ -6,7 +6,7 @@ import server/scenarios {
   CommandResult, HostProcess, becomes_true, main_host, read_file, run_command, start_command,
   write_file,
 }
-import ./helpers { after_finds, guess, opening_find, two_finds }
+import ./helpers { after_finds, find_after_tip, guess, opening_find, two_finds }
 import ./hunt { Hunt }
 import ./main
 
@@ -152,7 +152,7 @@ test "a tip outlasts a kill, and still halves its points" with scenarios {
     first.signal(:kill)
     _ = first.wait_for_exit(1s)
     second = play("--piece 105", "", "Welcome back: 0 of 24 found, 0 points.")
-    press(second, "hhhh{opening_find}", "+5 plain, in the alto")
+    press(second, find_after_tip, "+5 plain, in the alto")
   })
 }
 
@@ -347,7 +347,7 @@ test "whatever fails, she comes back to all that the screen showed without Not s
     simulate(() => {
       game = start_command("--piece 105", has_terminal: true)
       was_tipped = shows_as_saved(game, "t", "The cursor is in one: quickened")
-      has_found = shows_as_saved(game, "hhhh lllllll ", "+7 quickened")
+      has_found = shows_as_saved(game, find_after_tip, "+7 quickened")
       game.type_text("\x03")
       _ = game.wait_for_exit(1h)
     })

@@ -38,7 +38,7 @@ test "a hunt in which a miss took her last point comes back, before and after he
   var app = after_finds(105, [1])
   make_guesses(edit app, 8)
   expect app.hunt.misses.last()?.cost == 1 and App.resume(app.snapshot())?.hunt == app.hunt
-  claim_sighting(edit app, 0)
+  claim_sighting(edit app, app.sightings[0])
   make_guesses(edit app, 1)
   expect app.hunt.score() == 8 and App.resume(app.snapshot())?.hunt == app.hunt
 }

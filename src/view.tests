@@ -3,7 +3,7 @@
 import colors { ColorSupport }
 import ./composer
 import ./disguise
-import ./helpers { guess, opening_find, two_finds, walk_to }
+import ./helpers { claim_sighting, find_after_tip, guess, opening_find, two_finds, walk_to }
 import ./piece { Note }
 import ./roll
 import ./screen_reader
@@ -41,6 +41,22 @@ fn screen_after(keys: Str, size: (Int, Int) = (80, 24)) -> Text {
   game.press(keys).text()
 }
 
+fn title(screen: Str) -> Text { screen.lines()[0] }
+
+fn ruler(screen: Str) -> Text { screen.lines()[roll_top - 1] }
+
+fn status_line(screen: Str) -> Text { screen.lines().reversed()[1].trim_end() }
+
+// This has the names under the roll, or on a tall screen, the last row of the list of finds.
+fn line_above_status(screen: Str) -> Text { screen.lines().reversed()[2].trim_end() }
+
+fn roll_rows(frame: Frame) -> List<List<tui.Run>> {
+  rows = roll_view.rows_within(frame.rows - roll_top - rows_below_roll)
+  frame.runs()[roll_top..roll_top + rows]
+}
+
+fn rows_above_status(frame: Frame) -> List<List<tui.Run>> { frame.runs()[..frame.rows - 2] }
+
 test "the screen shows the tune in each form, the roll and the keys" {
   screen = screen_after("", each((80, 24), (72, 16), (200, 60)))
   for part in ["THE TUNE", "upside down", "backward", "both", "▏1", "▏2", "C4", "q quit"] {
@@ -56,8 +72,7 @@ test "the keys move the cursor, and the status says where it is" {
 }
 
 test "the farthest zoom shows the whole piece" {
-  expect screen_after("------").lines()[roll_top - 1].words().list()
-    == ["▏1", "▏65", "▏129", "▏193"]
+  expect ruler(screen_after("------")).words().list() == ["▏1", "▏65", "▏129", "▏193"]
 }
 
 test "a terminal that's too small gets a message, and q still quits" {
@@ -70,7 +85,7 @@ test "a terminal that's too small gets a message, and q still quits" {
 // Returns the number of cells in the roll that are drawn in gold.
 fn lit_cells(frame: Frame) -> Int {
   gold = tui.Color.numbered(palette.gold.bar)
-  runs = frame.runs()[roll_top..roll_top + 15].flat_map(row => row)
+  runs = roll_rows(frame).flat_map(row => row)
   runs.filter(run => run.style.color == gold).sum(run => run.text.char_count())
 }
 
@@ -92,13 +107,13 @@ test "marking the opening's ends lights it up a note at a time, and names it" {
 }
 
 test "a find's name comes back when the cursor is on it" {
-  expect screen_after(" lllllll h").lines()[22].contains("plain")
-  expect not screen_after(" lllllll l").lines()[22].contains("plain")
+  expect status_line(screen_after("{opening_find}h")).contains("plain")
+  expect not status_line(screen_after("{opening_find}l")).contains("plain")
 }
 
 test "claiming it again, from either end, scores nothing" {
   var game = Game.new()
-  expect game.press(" lllllll  hhhhhhh ").text().contains("Found before: plain")
+  expect game.press("{opening_find} hhhhhhh ").text().contains("Found before: plain")
   expect game.app.hunt.score() == 10
 }
 
@@ -115,10 +130,10 @@ test "Esc takes a mark back, and so does marking the same note" {
 }
 
 test "the title counts the finds, and a taller screen lists them" {
-  title = screen_after("").lines()[0]
-  expect title.starts_with("Piece 1  ━·") and title.ends_with("0 of 24 found, 0 points")
+  at_first = title(screen_after(""))
+  expect at_first.starts_with("Piece 1  ━·") and at_first.ends_with("0 of 24 found, 0 points")
 
-  screen = screen_after(" lllllll G", each((80, 25), (80, 50)))
+  screen = screen_after("{opening_find}G", each((80, 25), (80, 50)))
   expect screen.contains("Piece 1  ◆·") and screen.contains("·━ ")
   expect screen.contains("1 of 24 found, 10 points")
   expect screen.contains("bar   1  plain, in the alto")
@@ -126,8 +141,8 @@ test "the title counts the finds, and a taller screen lists them" {
 
 test "a tip names a disguise and halves its points" {
   expect screen_after("t").contains("The cursor is in one: plain")
-  expect screen_after("tthhhh lllllll ").contains("+5 plain")
-  expect screen_after(" lllllll t").contains("1 of 24 found, 10 points")
+  expect screen_after("tt{find_after_tip}").contains("+5 plain")
+  expect screen_after("{opening_find}t").contains("1 of 24 found, 10 points")
 }
 
 test "the first screen says what to do" { expect screen_after("").contains("Press Space on") }
@@ -167,10 +182,10 @@ test "on the smallest screen, the help says what a miss costs" {
 
 test "q quits at once if there's nothing to lose, and otherwise asks first" {
   var fresh = Game.new(), game = Game { ..Game.new(), can_save: false }
-  _ = fresh.press(each("q", "tq", " lllllll q"))
+  _ = fresh.press(each("q", "tq", "{opening_find}q"))
   expect fresh.session.has_quit()
 
-  expect game.press(" lllllll qlqxq").text().contains("Press q again")
+  expect game.press("{opening_find}qlqxq").text().contains("Press q again")
   expect not game.session.has_quit()
   _ = game.press("q")
   expect game.session.has_quit()
@@ -178,7 +193,7 @@ test "q quits at once if there's nothing to lose, and otherwise asks first" {
 
 test "q still asks first if the terminal has shrunk since her find" {
   var game = Game { ..Game.new(), can_save: false }
-  _ = game.press(" lllllll ")
+  _ = game.press(opening_find)
   game.session.resize(each((71, 24), (80, 15)))
   expect game.press("").text().contains("enlarge the terminal")
   expect game.press("q").text().contains("Press q again") and not game.session.has_quit()
@@ -204,10 +219,10 @@ test "without color, the cursor and the haze have their own characters" {
 
 test "without color, a find is brighter than the other notes" {
   var game = Game { ..Game.new(), has_color: false }, bright_cells = List<Int>()
-  for keys in ["llllllll", "g lllllll l"] {
+  for keys in ["llllllll", "g{opening_find}l"] {
     _ = game.press(keys)
     for _ in 0..8 { game.app.light_next_note() }
-    runs = game.press("").runs()[roll_top..roll_top + 15].flat_map(row => row)
+    runs = roll_rows(game.press("")).flat_map(row => row)
     bright_cells.push(runs.filter(run => not run.style.dim).sum(run => run.text.char_count()))
   }
 
@@ -219,9 +234,7 @@ test "without color, a find is brighter than the other notes" {
 fn Game.shows_whole(edit self, found: Sighting) -> Bool {
   for support in [ColorSupport.no_color, :ansi16, :ansi256] {
     @has_color = support != :no_color
-    frame = @press("")
-    rows = roll_view.rows_within(frame.rows - roll_top - rows_below_roll)
-    painted = frame.runs()[roll_top..roll_top + rows]
+    painted = roll_rows(@press(""))
     if not screen_reader.shows_whole(painted, support, found.notes, @app) { return false }
   }
 
@@ -254,29 +267,10 @@ test "every sighting is painted whole, with its notes apart, while hidden, marke
 // This is quicker than `press`, since it paints nothing.
 fn Game.tap(edit self, key: Char) { @app.act(action_for(:char(key)) else panic("no such key")) }
 
-// Takes the cursor to a note. It scrolls while that's more than a screen away, and only then picks
-// the voice, since a scroll may borrow another.
-fn Game.go_to(edit self, target: Note) {
-  screen = @app.camera.columns * @app.camera.zoom.ticks_per_column
-  while (target.start - @app.cursor.tick).abs() > screen {
-    @tap(if @app.cursor.tick < target.start { ']' } else { '[' })
-  }
-
-  while @app.cursor.note != target {
-    voices_up = Int(target.voice) - Int(@app.cursor.note.voice)
-    if voices_up != 0 {
-      @tap(if voices_up > 0 { 'k' } else { 'j' })
-    } else {
-      @tap(if @app.cursor.note.start < target.start { 'l' } else { 'h' })
-    }
-  }
-}
-
-fn Game.mark_ends(edit self, found: Sighting) {
-  for end in [found.first(), found.last()] {
-    @go_to(end)
-    @tap(' ')
-  }
+// It zooms in first, so that the cursor skips no note.
+fn Game.find_all(edit self, sightings: [Sighting]) {
+  _ = @press("+")
+  for found in sightings { claim_sighting(edit @app, found) }
 }
 
 // Zooms to suit the sighting, and then steps along it from its first note to its last.
@@ -287,7 +281,7 @@ fn Game.look_at(edit self, found: Sighting) {
     @tap('-')
   }
 
-  for note in found.notes { @go_to(note) }
+  for note in found.notes { walk_to(edit @app, note) }
 }
 
 fn find_planted_by_keys(size: (Int, Int), piece_number: u32) {
@@ -299,7 +293,7 @@ fn find_planted_by_keys(size: (Int, Int), piece_number: u32) {
     expect game.shows_whole(found)
 
     game.tap(' ')
-    game.go_to(found.first())
+    walk_to(edit game.app, found.first())
     game.tap(' ')
     expect game.app.notice == :verdict(:found(found))
     expect game.press("")
@@ -341,7 +335,7 @@ test "whatever she does, the title agrees with a plain tally of her finds and mi
         found = copy game.app.sightings[index]
         _ = game.press("\x7f+++++++")
         for end in [found.last(), found.first()] {
-          game.go_to(end)
+          walk_to(edit game.app, end)
           _ = game.press(" ")
         }
 
@@ -355,7 +349,7 @@ test "whatever she does, the title agrees with a plain tally of her finds and mi
         ends = copy game.app.sightings[0].notes[index..index + 2]
         _ = game.press("\x7f+++++++")
         for end in if is_backward { ends.reversed() } else { ends } {
-          game.go_to(end)
+          walk_to(edit game.app, end)
           _ = game.press(" ")
           missed.add(end)
         }
@@ -388,7 +382,7 @@ test "whatever she does, the title agrees with a plain tally of her finds and mi
     }
 
     score = if points == 1 { "1 point" } else { "{points} points" }
-    expect game.press("").text().lines()[0].ends_with(" {claimed.size} of 24 found, {score}")
+    expect title(game.press("").text()).ends_with(" {claimed.size} of 24 found, {score}")
     expect game.app.hunt.finds == claimed
     expect (game.saved?.finds else []) == claimed
     expect Set.of(game.saved?.tipped else []) == Set.of(tipped)
@@ -402,7 +396,7 @@ test "the title says that all are found only after the last, which here is an ac
   _ = game.press("+")
   for count, found in game.app.sightings.sorted_by(found => not planted.has(found)) {
     expect game.press("").text().contains(" {count} of 25 found")
-    game.mark_ends(found)
+    claim_sighting(edit game.app, found)
   }
 
   screen = game.press("t").text()
@@ -414,12 +408,12 @@ test "a name under the roll is never cut short, wherever it scrolls to" {
   var game = Game.new((each(72..76), 16))
   giant = composer.compose(1).planted[1]
   _ = game.press("")
-  game.mark_ends(giant)
+  claim_sighting(edit game.app, giant)
 
   var labels = Set<Text>()
   _ = game.press("kkg---")
   while game.app.cursor.tick < giant.first().end() + 20 * piece.ticks_per_bar {
-    labels.add(game.press("l").text().lines()[13].trim())
+    labels.add(line_above_status(game.press("l").text()).trim())
   }
 
   expect labels == Set.of(["", "◆", "◆ {disguise.name(giant)}"])
@@ -429,8 +423,8 @@ test "on a narrow screen, the list of finds leaves out voices that it would cut 
   var game = Game.new((72, 25), 288), shortened = 0
   _ = game.press("+")
   for found in copy game.app.sightings {
-    game.mark_ends(found)
-    listed = copy game.press("").text().lines()[22].trim_end()
+    claim_sighting(edit game.app, found)
+    listed = line_above_status(game.press("").text())
     if listed.ends_with("  {disguise.name_with_voices(found)}") { continue }
     expect listed.ends_with("  {disguise.name(found)}")
     shortened += 1
@@ -446,7 +440,7 @@ test "on the smallest screen, a tip shows all of a sighting that leaves the curs
   accident = copy game.app.sightings.first_where(found => not planted.has(found))
     else panic("piece 8119 no longer has an accident, so choose another")
   _ = game.press("+")
-  game.go_to(accident.first())
+  walk_to(edit game.app, accident.first())
   _ = game.press("t")
   expect game.app.notice == :tip(accident)
   expect game.shows_whole(accident)
@@ -457,7 +451,7 @@ test "the ruler doesn't cut bar 129's number short at the right edge" {
   var game = Game.new((72, 16))
   _ = game.press("----")
   while game.app.camera.column_of(128 * piece.ticks_per_bar) > 66 { game.tap('l') }
-  expect game.press("").text().lines()[roll_top - 1].words().last() == "▏"
+  expect ruler(game.press("").text()).words().last() == "▏"
 }
 
 test "Backspace takes a mark back, whichever byte the terminal sends for it" {
@@ -517,7 +511,7 @@ test "each key does what README.md's table says" {
 }
 
 fn bars_on_ruler(screen: Str) -> List<Int> {
-  screen.lines()[roll_top - 1].words().filter_map(label => label.trim_prefix("▏").to_int())
+  ruler(screen).words().filter_map(label => label.trim_prefix("▏").to_int())
 }
 
 // The alto rests in bars 186 to 189.
@@ -547,12 +541,12 @@ test "the status names a borrowed voice while the alto rests, and the alto as so
   _ = game.press("+")
   while game.app.camera.tick_at(0) < 185 * piece.ticks_per_bar { game.tap(']') }
   while game.app.camera.end() <= 189 * piece.ticks_per_bar {
-    expect game.press("").text().lines()[22].starts_with("soprano ")
+    expect status_line(game.press("").text()).starts_with("soprano ")
     screens_in_rest += 1
     game.tap(']')
   }
 
-  expect screens_in_rest > 0 and game.press("").text().lines()[22].starts_with("alto ")
+  expect screens_in_rest > 0 and status_line(game.press("").text()).starts_with("alto ")
 }
 
 test "a mark outlasts scrolling across a rest and back, and the tune that's shared there scores" {
@@ -563,24 +557,24 @@ test "a mark outlasts scrolling across a rest and back, and the tune that's shar
   expect found.first().voice == :alto and found.last().end() == 188 * piece.ticks_per_bar
 
   _ = game.press("+")
-  game.go_to(found.first())
+  walk_to(edit game.app, found.first())
   game.tap(' ')
   while game.app.camera.tick_at(0) < 190 * piece.ticks_per_bar { game.tap(']') }
   while game.app.camera.tick_at(0) > found.last().start { game.tap('[') }
   expect game.app.mark == found.first()
 
-  game.go_to(found.last())
+  walk_to(edit game.app, found.last())
   expect game.press(" ").text().contains("+25 upside down, stretched ×3, shared")
 }
 
 test "Home shows bar 1 from the bass, and borrows the alto until the bass enters" {
   var game = Game.new((80, 24), 105)
   screen = game.press("{down}{down}{home}").text()
-  expect screen.lines()[roll_top - 1].starts_with("   ▏1 ")
+  expect ruler(screen).starts_with("   ▏1 ")
   expect game.app.cursor.note == game.app.hunt.piece.line(:alto)[0]
 
   next = game.press("]").text()
-  expect bars_on_ruler(next).has(7) and next.lines()[22].trim_end() == "bass A2, bar 7"
+  expect bars_on_ruler(next).has(7) and status_line(next) == "bass A2, bar 7"
 }
 
 test "an arrow key keeps the voice that Home borrowed, even if it can't move" {
@@ -592,7 +586,7 @@ test "an arrow key keeps the voice that Home borrowed, even if it can't move" {
 test "Home shows bar 1 from the tenor, whose first note is on that screen" {
   var game = Game.new(each((80, 24), (72, 16)), 105)
   screen = game.press("{down}{home}").text()
-  expect screen.lines()[roll_top - 1].starts_with("   ▏1 ")
+  expect ruler(screen).starts_with("   ▏1 ")
   expect screen.contains("tenor F3, bar 5")
 }
 
@@ -621,7 +615,7 @@ test "the logbook lists her finds, and Enter shows one whole with her mark and s
   expect game.app.mark == game.app.hunt.finds[1].last()
 
   // She was in the soprano, but the alto is her own voice now.
-  expect game.press("]]]").text().lines()[22].starts_with("alto ")
+  expect status_line(game.press("]]]").text()).starts_with("alto ")
 }
 
 test "Esc or f leaves the logbook with nothing changed" {
@@ -662,9 +656,8 @@ test "q asks first in the logbook too, and any other key only takes the question
 
 test "on the smallest screen, a full logbook begins at her latest find and reaches every row" {
   var game = Game.new((72, 16), 105)
-  _ = game.press("+")
   all = copy game.app.sightings
-  for found in all[10..] + all[..10] { game.mark_ends(found) }
+  game.find_all(all[10..] + all[..10])
   rows = all.map(found => "> bar {found.bar()} {disguise.name(found)} {disguise.points(found)}")
   expect rows[0].starts_with("> bar 1 ") and rows[23].starts_with("> bar 253 ")
 
@@ -682,9 +675,8 @@ test "on the smallest screen, a full logbook begins at her latest find and reach
 // Piece 8119 has a sighting that leaves the rows of its fifth note's voice.
 test "on the smallest screen, the logbook shows each find whole" {
   var game = Game.new((72, 16), 8119)
-  _ = game.press("+")
   all = copy game.app.sightings
-  for found in all { game.mark_ends(found) }
+  game.find_all(all)
   for back, found in all.reversed() {
     _ = game.press("f{"k".repeat(back)}\r")
     expect game.shows_whole(found)
@@ -709,7 +701,7 @@ test "the logbook counts what's still hidden, under each kind that's true of it"
 test "every page says Not saved until a later save has kept everything" {
   var game = Game { ..Game.new((72, 16), 4_294_967_295), can_save: false }
   expect not game.press("").text().contains("Not saved")
-  for keys in [each("t", " lllllll "), "l", "?", "x", "f", "q", "f", "f"] {
+  for keys in [each("t", opening_find), "l", "?", "x", "f", "q", "f", "f"] {
     expect game.press(keys).text().contains("Not saved")
   }
 
@@ -730,8 +722,7 @@ test "if saves fail, a tip that she's had before doesn't say Not saved, though q
 
 test "q asks first in a finished hunt that isn't saved" {
   var game = Game { ..Game.new(), can_save: false }
-  _ = game.press("+")
-  for found in copy game.app.sightings { game.mark_ends(found) }
+  game.find_all(game.app.sightings)
   expect game.press("q").text().contains("Press q again") and game.app.is_complete()
 }
 
@@ -744,11 +735,11 @@ fn Game.resumed(self) -> Game {
 // A resize would move this view, to make room beside the cursor.
 test "on a screen of the same size, a resumed hunt keeps a view with the cursor at its edge" {
   var left = Game.new((72, 16), 105)
-  before = left.press("t-{down}{home}").text()
+  before = left.press("t-{down}{home}")
   expect left.app.camera.following(left.app.cursor.tick) != left.app.camera
 
   var back = left.resumed()
-  expect back.press("").text().lines()[..14] == before.lines()[..14]
+  expect rows_above_status(back.press("")) == rows_above_status(before)
 }
 
 const not_the_tune = "That isn't the tune. Mark the first and the last of its eight notes."
@@ -756,9 +747,8 @@ const not_the_tune = "That isn't the tune. Mark the first and the last of its ei
 // Returns the status line after these keys, and the score in the title.
 fn Game.answer(edit self, keys: Str) -> (Text, Text) {
   screen = @press(keys).text()
-  lines = screen.lines()
-  score = lines[0].cut_text("found, ").1 else panic("the title has no score")
-  (lines[lines.size - 2].trim_end(), score)
+  score = title(screen).cut_text("found, ").1 else panic("the title has no score")
+  (status_line(screen), score)
 }
 
 test "a miss costs 2 points, which the smallest screen says whole, and then its pair is free" {
@@ -772,9 +762,10 @@ test "falling for a decoy costs 2 points" {
   var game = Game.new((72, 16), 105)
   _ = game.press(opening_find)
   tenor = game.app.hunt.piece.line(:tenor)
-  game.go_to(
+  walk_to(
+    edit game.app,
     tenor.first_where(note => note.start == 28 * piece.ticks_per_bar)
-      else panic("piece 105 has changed")
+      else panic("piece 105 has changed"),
   )
   expect game.answer(" ").0.starts_with("tenor G3, bar 29 ")
   expect game.answer("lllllll ") == ("-2 Close! The ends fit, but note 5 is wrong.", "8 points")
@@ -790,10 +781,10 @@ test "a miss with no points is free and forgotten" {
 test "a miss takes her last point, and she owes nothing for the next" {
   var game = Game.new((72, 16), 105)
   expect game.answer(two_finds).1 == "17 points"
-  expect game.press(guess.repeat(8)).text().lines()[0].ends_with(" 2 of 24 found, 1 point")
+  expect title(game.press(guess.repeat(8)).text()).ends_with(" 2 of 24 found, 1 point")
   expect game.answer(guess) == ("-1 {not_the_tune}", "0 points")
   expect game.answer(guess) == (not_the_tune, "0 points")
-  expect game.answer("thhhh{opening_find}")
+  expect game.answer("t{find_after_tip}")
     == ("+10 upside down, quickened ×2, in the alto", "10 points")
 
   page = game.press("f").text()
@@ -820,12 +811,11 @@ test "if a miss can't be saved, the title says so unless it was free, and q asks
 
 test "on the smallest screen, the sum of her misses takes no row from a full logbook" {
   var game = Game.new((72, 16), 105)
-  _ = game.press("+")
-  for found in copy game.app.sightings { game.mark_ends(found) }
+  game.find_all(game.app.sightings)
   _ = game.press("g{guess.repeat(3)}f")
   for _ in 0..24 {
     page = game.press("k").text()
-    expect logbook_rows(page).size == 7 and page.lines()[13].trim() == "Lost on misses: 6"
+    expect logbook_rows(page).size == 7 and line_above_status(page).trim() == "Lost on misses: 6"
   }
 }
 
@@ -843,8 +833,7 @@ test "a resumed hunt's greeting says that a mark is set, though it's off the scr
 
 test "the longest greeting fits the smallest screen" {
   var game = Game.new((72, 16), 105)
-  _ = game.press("+")
-  for found in copy game.app.sightings[1..] { game.mark_ends(found) }
+  game.find_all(copy game.app.sightings[1..])
   game.tap(' ')
   game = game.resumed()
   expect game.answer("").0
@@ -870,7 +859,7 @@ test "she never has a mark that the screen hasn't mentioned in this sitting" (
     }
 
     if step is :come_back or game.app.mark is none { was_told = false }
-    line = copy game.press("").text().lines()[14].trim_end()
+    line = status_line(game.press("").text())
     if line.ends_with("Now mark the other end, or press Esc.")
         or line.ends_with(" A mark is set (Esc cancels).") {
       was_told = true
