@@ -16,6 +16,9 @@ pub const two_finds = "{opening_find}t{find_after_tip}"
 // These claim the cursor's note and the next, which are never a sighting's ends.
 pub const guess = " l "
 
+pub const question = "Some or all of this hunt isn't saved. Press q again to quit."
+pub const cant_reach = "Can't reach your saved hunts. This new one may never be saved."
+
 pub fn sample_tune() -> Tune {
   tune.from_parts([0, 4, 5, 4, 3, 2, 3, 1], [2, 3, 1, 1, 1, 2, 2, 4])
 }

@@ -2,7 +2,7 @@
 import sockets { FakeSignals }
 import system { FakeDisk, FakeEnv, FakeLog, FakeStdin, FakeStdout }
 import unix { FakeTerminal }
-import ./helpers { opening_find }
+import ./helpers { cant_reach, opening_find }
 
 with Env = FakeEnv.new(),
   Fs, Disk, FileInfo, FileControl = FakeDisk.new(),
@@ -70,7 +70,7 @@ test "with no home folder she's warned but can play, and is told why her tip isn
   run_as_written()
   Stdin.after(1s, "tqq")
   expect main() == 1 and Log.lines.any(line => line.contains("there's no home folder"))
-  expect Stdout.out.contains("Can't reach your saved hunts. This new one may never be saved.")
+  expect Stdout.out.contains(cant_reach)
 }
 
 test "Ctrl-C, Ctrl-Z and Ctrl-L keep their meanings while q's question is showing" {

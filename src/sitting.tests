@@ -1,79 +1,13 @@
 // These tests run the real main, several times over, on a simulated machine.
 import file_details
 import system
-import extra/tui
 import server/scenarios {
-  CommandResult, HostProcess, becomes_true, main_host, read_file, run_command, start_command,
-  write_file,
+  CommandResult, becomes_true, main_host, read_file, run_command, write_file,
 }
-import ./helpers { after_finds, find_after_tip, guess, opening_find, two_finds }
-import ./hunt { Hunt }
-import ./main
-
-const saves_folder: Path = "/home/ann/.hidden-tune"
-const saved_105 = "/home/ann/.hidden-tune/piece-105.hunt"
-
-fn on_a_machine(scene: fn()) {
-  scenarios.run(main.main, autostart: false, settings: ["HOME=/home/ann"], scene)
-}
-
-fn frame(game: HostProcess) -> tui.Frame {
-  var pane = tui.Pane.new(80, 24, 0)
-  _ = pane.push(game.terminal_output().bytes)
-  pane.frame(0)
-}
-
-// Types the keys, and waits for the screen to show the text.
-fn press(game: HostProcess, keys: Str, expected: Str) {
-  game.type_text(keys)
-  _ = becomes_true(1s, () => frame(game).text().contains(expected))
-  expect frame(game).text().contains(expected)
-}
-
-fn quit(game: HostProcess) {
-  game.type_text("q")
-  expect game.wait_for_exit(1s) == 0
-}
-
-fn play(arguments: Str, keys: Str, expected: Str) -> HostProcess {
-  game = start_command(arguments, has_terminal: true)
-  press(game, keys, expected)
-  game
-}
-
-// Starts a game on the smallest screen.
-fn play_small(arguments: Str, keys: Str, expected: Str) -> HostProcess {
-  game = start_command(arguments, has_terminal: true)
-  game.resize(72, 16)
-  press(game, keys, expected)
-  game
-}
-
-fn change_files(change: fn() fails io.Error) {
-  main_host().run_function(() => change() catch e { panic("{e}") })
-}
-
-// Moves the folder away, and puts an ordinary file in its place.
-fn block_folder() {
-  change_files(() => {
-    io.rename(saves_folder, "/home/ann/away")
-    io.save(saves_folder, "mine")
-  })
-}
-
-fn put_folder_back() {
-  change_files(() => {
-    io.remove(saves_folder)
-    io.rename("/home/ann/away", saves_folder)
-  })
-}
-
-// Returns what's left of piece 105's file.
-fn cut_hunt_in_half() -> Text {
-  whole = read_file(saved_105) else panic("it wasn't saved")
-  half = whole.first_bytes(whole.size / 2)
-  write_file(saved_105, half)
-  half
+import ./helpers { after_finds, cant_reach, find_after_tip, guess, opening_find, two_finds }
+import ./play/machine {
+  Sitting, block_folder, change_files, cut_hunt_in_half, hunt_after_power_loss, listed,
+  on_a_machine, play, put_folder_back, saved_105, saves_folder, start, store_hunt,
 }
 
 test "a hunt comes back with the same view and its finds lit, and they don't score again"
@@ -81,14 +15,14 @@ test "a hunt comes back with the same view and its finds lit, and they don't sco
   on_a_machine(() => {
     first = play("--piece 105", two_finds, "+7 quickened ×2")
     scenarios.wait(1s)
-    left = frame(first).runs()
-    quit(first)
-    expect first.stdout().contains("Piece 105: 2 of 24 found, 17 points.")
+    left = first.frame().runs()
+    first.quit()
+    expect first.process.stdout().contains("Piece 105: 2 of 24 found, 17 points.")
 
     second = play(each("", "--piece 105"), "", "Welcome back: 2 of 24 found, 17 points.")
-    expect frame(second).runs()[..22] == left[..22]
-    press(second, " hhhhhhh ", "Found before: quickened ×2")
-    press(second, "", "2 of 24 found, 17 points")
+    expect second.frame().runs()[..22] == left[..22]
+    second.press(" hhhhhhh ", "Found before: quickened ×2")
+    second.press("", "2 of 24 found, 17 points")
   })
 }
 
@@ -100,9 +34,9 @@ test "misses are taken off each score that's printed, and their pairs are free w
   )
 
   on_a_machine(() => {
-    expect play("--piece 105", "{keys}q", "Piece 105: {summary}").wait_for_exit(1s) == 0
+    expect play("--piece 105", "{keys}q", "Piece 105: {summary}").exit_code() == 0
     expect listed() == ["Piece 105: {summary}"]
-    press(play("", "", "Welcome back: {summary}"), "{guess}q", "Piece 105: {summary}")
+    play("", "", "Welcome back: {summary}").press("{guess}q", "Piece 105: {summary}")
   })
 }
 
@@ -111,37 +45,36 @@ test "Ctrl-C and SIGTERM save her place and her mark, which suit a smaller scree
   by_signal = each(false, true)
   on_a_machine(() => {
     first = play("--piece 105", "{opening_find}thhhh ll", "Now mark the other end")
-    if by_signal { first.signal(:term) } else { first.type_text("\x03") }
-    expect first.wait_for_exit(1s) == if by_signal { 143 } else { 130 }
+    if by_signal { first.process.signal(:term) } else { first.process.type_text("\x03") }
+    expect first.exit_code() == if by_signal { 143 } else { 130 }
 
-    second = start_command("--piece 105", has_terminal: true)
-    second.resize(72, 16)
-    press(second, "lllll ", "+7 quickened ×2, in the soprano")
+    second = start("--piece 105", (72, 16))
+    second.press("lllll ", "+7 quickened ×2, in the soprano")
   })
 }
 
 test "a hunt with no find and no tip isn't saved, and --saves keeps hunts apart" with scenarios {
   on_a_machine(() => {
-    quit(play("--piece 105 --saves deep/down", "t", "The cursor is in one"))
+    play("--piece 105 --saves deep/down", "t", "The cursor is in one").quit()
     game = play("--piece 105", "", "The piece opens")
-    press(game, "]] ", "Now mark")
-    quit(game)
+    game.press("]] ", "Now mark")
+    game.quit()
     expect read_file(saved_105) is none and read_file("deep/down/piece-105.hunt") is not none
   })
 }
 
 test "a damaged hunt is named and left as it is" with scenarios {
   on_a_machine(() => {
-    quit(play("--piece 105", two_finds, "17 points"))
+    play("--piece 105", two_finds, "17 points").quit()
     half = cut_hunt_in_half()
     warning = "hidden-tune: the saved hunt {saved_105} is damaged: it's cut short or garbled\n"
     expect run_command("--piece 105") == CommandResult { exit_code: 1, stderr: warning }
     expect run_command("--list") == CommandResult { stdout: "No saved hunts.\n", stderr: warning }
 
     other = play("", "", "The piece opens")
-    expect other.terminal_output().contains(warning.trim())
-    expect not frame(other).text().contains("Piece 105 ")
-    quit(other)
+    expect other.has_printed(warning.trim())
+    expect not other.shows("Piece 105 ")
+    other.quit()
     expect read_file(saved_105) == half
   })
 }
@@ -149,21 +82,19 @@ test "a damaged hunt is named and left as it is" with scenarios {
 test "a tip outlasts a kill, and still halves its points" with scenarios {
   on_a_machine(() => {
     first = play("--piece 105", "t", "The cursor is in one")
-    first.signal(:kill)
-    _ = first.wait_for_exit(1s)
+    first.kill()
     second = play("--piece 105", "", "Welcome back: 0 of 24 found, 0 points.")
-    press(second, find_after_tip, "+5 plain, in the alto")
+    second.press(find_after_tip, "+5 plain, in the alto")
   })
 }
 
 test "a miss outlasts a kill, and its pair stays free" with scenarios {
   on_a_machine(() => {
     first = play("--piece 105", opening_find + guess, "-2 That isn't the tune")
-    first.signal(:kill)
-    _ = first.wait_for_exit(1s)
+    first.kill()
     second = play("--piece 105", "", "Welcome back: 1 of 24 found, 8 points.")
-    press(second, " h ", "\nThat isn't the tune")
-    press(second, "", "1 of 24 found, 8 points")
+    second.press(" h ", "\nThat isn't the tune")
+    second.press("", "1 of 24 found, 8 points")
   })
 }
 
@@ -171,14 +102,14 @@ test "if the folder is an ordinary file, she plays on, and q asks and then says 
     with scenarios {
   on_a_machine(() => {
     write_file("notes", "mine")
-    quit(play("--saves notes", "", cant_reach))
+    play("--saves notes", "", cant_reach).quit()
 
     game = play("--piece 105 --saves notes", opening_find, "+10 plain")
-    press(game, "", "Not saved")
-    press(game, "q", "Press q again")
-    press(game, "q", "Piece 105: 1 of 24 found, 10 points.")
-    expect game.wait_for_exit(1s) == 1
-    expect game.terminal_output().contains("hidden-tune: couldn't save the hunt: \"notes")
+    game.press("", "Not saved")
+    game.press("q", "Press q again")
+    game.press("q", "Piece 105: 1 of 24 found, 10 points.")
+    expect game.exit_code() == 1
+    expect game.has_printed("hidden-tune: couldn't save the hunt: \"notes")
     expect read_file("notes") == "mine"
   })
 }
@@ -189,9 +120,8 @@ test "after a full disk, the next save keeps everything" with scenarios {
     main_host().edit_disk(disk => disk.free_bytes = 0)
     first = play("--piece 105", "{two_finds}q", "Press q again")
     main_host().edit_disk(disk => disk.free_bytes = 1_000_000)
-    press(first, keys, expected)
-    first.signal(:kill)
-    _ = first.wait_for_exit(1s)
+    first.press(keys, expected)
+    first.kill()
     _ = play("--piece 105", "", "Welcome back: 2 of 24 found, 17 points.")
   })
 }
@@ -202,23 +132,23 @@ test "if only her place can't be saved, q asks and Ctrl-C doesn't, and both say 
   on_a_machine(() => {
     game = play("--piece 105", opening_find, "+10 plain")
     main_host().edit_disk(disk => disk.free_bytes = 0)
-    if key == "q" { quit_is_questioned(game) }
-    press(game, key, "couldn't save the hunt")
-    expect game.wait_for_exit(1s) == exit_code
+    if key == "q" { game.quit_is_questioned() }
+    game.press(key, "couldn't save the hunt")
+    expect game.exit_code() == exit_code
   })
 }
 
 test "a hunt that was out of reach at the start isn't replaced by the one she began"
     with scenarios {
   on_a_machine(() => {
-    quit(play("--piece 105", two_finds, "17 points"))
+    play("--piece 105", two_finds, "17 points").quit()
     saved = read_file(saved_105)
     main_host().edit_disk(disk => disk.denied = ["/home/ann/.hidden-tune", saved_105])
     game = play("--piece 105", "", cant_reach)
     main_host().edit_disk(disk => disk.denied = [])
-    press(game, opening_find, "Not saved")
-    game.type_text("qq")
-    expect game.wait_for_exit(1s) == 1 and game.terminal_output().contains("holds another hunt")
+    game.press(opening_find, "Not saved")
+    game.process.type_text("qq")
+    expect game.exit_code() == 1 and game.has_printed("holds another hunt")
     expect read_file(saved_105) == saved
   })
 }
@@ -232,12 +162,12 @@ test "a piece can be open in just one game, and other pieces and folders stay fr
   on_a_machine(() => {
     first = play("--piece 105", "", "The piece opens")
     expect run_command("--piece 105") == open_elsewhere
-    quit(play("--piece 23", opening_find, "+10 plain"))
+    play("--piece 23", opening_find, "+10 plain").quit()
     expect listed() == ["Piece 23: 1 of 25 found, 10 points."]
-    quit(play("--piece 105 --saves replay", opening_find, "+10 plain"))
-    press(first, two_finds, "17 points")
+    play("--piece 105 --saves replay", opening_find, "+10 plain").quit()
+    first.press(two_finds, "17 points")
     expect run_command("--piece 105") == open_elsewhere and run_command("") == open_elsewhere
-    quit(first)
+    first.quit()
     _ = play("--piece 105", "", "Welcome back: 2 of 24")
   })
 }
@@ -245,13 +175,13 @@ test "a piece can be open in just one game, and other pieces and folders stay fr
 test "of several games that start at once, just one gets the piece" with scenarios {
   on_a_machine(() => {
     games = simulate(only: [], () => {
-      started = List.filled_by(3, _ => start_command("--piece 105", has_terminal: true))
+      started = List.filled_by(3, _ => start("--piece 105"))
       scenarios.wait(10s)
       started
     })
 
-    expect games.count(game => game.exit_code() is none) == 1
-    expect games.count(game => game.exit_code() == 1) == 2
+    expect games.count(game => game.process.exit_code() is none) == 1
+    expect games.count(game => game.process.exit_code() == 1) == 2
   })
 }
 
@@ -260,9 +190,9 @@ test "a game takes its piece at the first save after the folder becomes usable" 
     write_file("notes", "mine")
     game = play("--piece 105 --saves notes", opening_find, "Not saved")
     scenarios.remove_file("notes")
-    press(game, "t", "The cursor is in one")
-    press(game, "l", "soprano")
-    expect not frame(game).text().contains("Not saved")
+    game.press("t", "The cursor is in one")
+    game.press("l", "soprano")
+    expect not game.shows("Not saved")
     expect run_command("--piece 105 --saves notes") == open_elsewhere
   })
 }
@@ -273,16 +203,10 @@ test "a game can't save a piece that another took while the folder was unusable"
     first = play("--piece 105 --saves notes", "t", "Not saved")
     scenarios.remove_file("notes")
     second = play("--piece 105 --saves notes", "", "The piece opens")
-    press(first, "qq", "piece 105 is open in another game")
-    press(second, opening_find, "+10 plain")
-    quit(second)
+    first.press("qq", "piece 105 is open in another game")
+    second.press(opening_find, "+10 plain")
+    second.quit()
   })
-}
-
-fn listed() -> List<Text> {
-  listing = run_command("--list")
-  expect listing.exit_code == 0 and listing.stderr == ""
-  listing.stdout.lines().map(line => copy line)
 }
 
 test "hunts are listed last saved first, and a plain start resumes the last unfinished one"
@@ -290,18 +214,18 @@ test "hunts are listed last saved first, and a plain start resumes the last unfi
   on_a_machine(() => {
     expect listed() == ["No saved hunts."]
     expect not main_host().edit_disk(disk => disk.is_folder("/home/ann/.hidden-tune"))
-    quit(play("--piece 105", two_finds, "17 points"))
-    quit(play("--piece 23", opening_find, "10 points"))
-    quit(play("--piece 7", "]", "Piece 7"))
+    play("--piece 105", two_finds, "17 points").quit()
+    play("--piece 23", opening_find, "10 points").quit()
+    play("--piece 7", "]", "Piece 7").quit()
     expect listed()
       == ["Piece 23: 1 of 25 found, 10 points.", "Piece 105: 2 of 24 found, 17 points."]
-    quit(play("", "", "Piece 23 "))
-    quit(play("--new", "", "The piece opens"))
+    play("", "", "Piece 23 ").quit()
+    play("--new", "", "The piece opens").quit()
 
     finished = after_finds(23, List.filled_by(25, index => index)).snapshot()
-    main_host().run_function(() => saves.store(saves_folder, finished) catch e { panic("{e}") })
-    quit(play("--piece 23", "", "Welcome back: All 25 found"))
-    quit(play("", "", "Piece 105 "))
+    store_hunt(finished)
+    play("--piece 23", "", "Welcome back: All 25 found").quit()
+    play("", "", "Piece 105 ").quit()
   })
 }
 
@@ -314,7 +238,7 @@ test "the last hunt saved comes first, even if the clock has been set back" with
     ]
     for game in games.reversed() {
       scenarios.move_clock(-24h)
-      quit(game)
+      game.quit()
     }
 
     expect listed().map(line => copy line.first_bytes(7)) == ["Piece 1", "Piece 3", "Piece 2"]
@@ -342,14 +266,14 @@ test "whatever fails, she comes back to all that the screen showed without Not s
     with scenarios {
   set_time_limit(120s)
   on_a_machine(() => {
-    quit(play("--piece 105", opening_find, "+10 plain"))
+    play("--piece 105", opening_find, "+10 plain").quit()
     var was_tipped = false, has_found = false
     simulate(() => {
-      game = start_command("--piece 105", has_terminal: true)
+      game = start("--piece 105")
       was_tipped = shows_as_saved(game, "t", "The cursor is in one: quickened")
       has_found = shows_as_saved(game, find_after_tip, "+7 quickened")
-      game.type_text("\x03")
-      _ = game.wait_for_exit(1h)
+      game.process.type_text("\x03")
+      _ = game.process.wait_for_exit(1h)
     })
 
     hunt = hunt_after_power_loss()
@@ -363,13 +287,13 @@ test "whatever fails, she comes back to all that the screen showed without Not s
 test "whatever fails, a miss that the screen showed without Not saved is kept" with scenarios {
   set_time_limit(120s)
   on_a_machine(() => {
-    quit(play("--piece 105", "{opening_find} l", "Now mark"))
+    play("--piece 105", "{opening_find} l", "Now mark").quit()
     var has_missed = false
     simulate(() => {
-      game = start_command("--piece 105", has_terminal: true)
+      game = start("--piece 105")
       has_missed = shows_as_saved(game, " ", "-2 That isn't the tune")
-      game.type_text("\x03")
-      _ = game.wait_for_exit(1h)
+      game.process.type_text("\x03")
+      _ = game.process.wait_for_exit(1h)
     })
 
     score = hunt_after_power_loss().score()
@@ -384,71 +308,57 @@ test "whatever fails, one q leaves only with her hunt saved" with scenarios {
     scenarios.wait(1s)
     scenarios.remove_file(saved_105)
     simulate(() => {
-      game.type_text("q")
-      _ = game.wait_for_exit(1h)
+      game.process.type_text("q")
+      _ = game.process.wait_for_exit(1h)
     })
 
     // The score is printed unless the game is still open or was killed.
-    if game.terminal_output().contains("Piece 105: 1 of 24 found") {
-      expect not game.terminal_output().contains("couldn't save")
+    if game.has_printed("Piece 105: 1 of 24 found") {
+      expect not game.has_printed("couldn't save")
       expect hunt_after_power_loss().score() == 10
     }
   })
 }
 
-fn hunt_after_power_loss() -> Hunt {
-  scenarios.power_loss()
-  saved = main_host().run_function(() => saves.load(saves_folder, 105) catch e { panic("{e}") })
-  saved?.hunt else panic("the hunt is gone")
-}
-
-fn shows_as_saved(game: HostProcess, keys: Str, text: Str) -> Bool {
-  game.type_text(keys)
-  becomes_true(1s, () => frame(game).text().contains(text))
-    and not frame(game).text().contains("Not saved")
-}
-
-const question = "Some or all of this hunt isn't saved. Press q again to quit."
-
-fn quit_is_questioned(game: HostProcess) {
-  press(game, "q", question)
-  expect frame(game).text().contains("Not saved") and game.wait_for_exit(1s) is none
+fn shows_as_saved(game: Sitting, keys: Str, text: Str) -> Bool {
+  game.process.type_text(keys)
+  becomes_true(1s, () => game.shows(text)) and not game.shows("Not saved")
 }
 
 test "q asks if the file was damaged during play, and saves once that's been moved away"
     with scenarios {
   on_a_machine(() => {
-    game = play_small("--piece 105", two_finds, "17 points")
+    game = play("--piece 105", two_finds, "17 points", (72, 16))
     _ = cut_hunt_in_half()
-    quit_is_questioned(game)
+    game.quit_is_questioned()
     scenarios.remove_file(saved_105)
-    quit(game)
+    game.quit()
     expect listed() == ["Piece 105: 2 of 24 found, 17 points."]
   })
 }
 
 test "a second q leaves a damaged file as it is, and says why it couldn't save" with scenarios {
   on_a_machine(() => {
-    game = play_small("--piece 105", two_finds, "17 points")
+    game = play("--piece 105", two_finds, "17 points", (72, 16))
     half = cut_hunt_in_half()
-    quit_is_questioned(game)
-    press(game, "q", "Piece 105: 2 of 24 found, 17 points.")
-    expect game.wait_for_exit(1s) == 1 and read_file(saved_105) == half
+    game.quit_is_questioned()
+    game.press("q", "Piece 105: 2 of 24 found, 17 points.")
+    expect game.exit_code() == 1 and read_file(saved_105) == half
     reason = "couldn't save the hunt: the saved hunt {saved_105} is damaged"
-    expect game.terminal_output().contains(reason)
+    expect game.has_printed(reason)
   })
 }
 
 test "once the folder is back, one q saves and leaves, though the screen said Not saved"
     with scenarios {
   on_a_machine(() => {
-    game = play_small("--piece 105", opening_find, "+10 plain")
+    game = play("--piece 105", opening_find, "+10 plain", (72, 16))
     block_folder()
-    quit_is_questioned(game)
-    press(game, "\x1b{guess}", "8 points")
-    press(game, "", "Not saved")
+    game.quit_is_questioned()
+    game.press("\x1b{guess}", "8 points")
+    game.press("", "Not saved")
     put_folder_back()
-    quit(game)
+    game.quit()
     expect listed() == ["Piece 105: 1 of 24 found, 8 points."]
   })
 }
@@ -472,7 +382,7 @@ fn cause(mishap: Mishap) {
     :older_copy | :other_hunt => {
       hunt = after_finds(105, [if mishap is :older_copy { 0 } else { 2 }]).snapshot()
       scenarios.remove_file(saved_105)
-      main_host().run_function(() => saves.store(saves_folder, hunt) catch e { panic("{e}") })
+      store_hunt(hunt)
     }
     :folder_removed => change_files(() => io.remove_tree(saves_folder))
     :folder_blocked => block_folder()
@@ -487,31 +397,32 @@ test "whatever became of her last save, one q on any page either keeps all of he
   mishap = each(Mishap.all)
   (keys, columns, page) = each(("", 72, "THE TUNE"), ("f", 72, "FOUND"), ("", 71, "enlarge"))
   on_a_machine(() => {
-    game = play_small("--piece 105", "{two_finds}{guess}t", "15 points")
-    game.resize(columns, 16)
+    var game = play("--piece 105", "{two_finds}{guess}t", "15 points", (72, 16))
+    game.resize((columns, 16))
     scenarios.wait(1s)
-    press(game, keys, page)
+    game.press(keys, page)
     cause(mishap)
     if mishap is :nothing | :file_removed | :older_copy | :folder_removed {
-      quit(game)
+      game.quit()
       hunt = hunt_after_power_loss()
       expect (hunt.finds.size, hunt.tipped.size, hunt.misses.size) == (2, 2, 1)
     } else {
-      quit_is_questioned(game)
+      game.quit_is_questioned()
     }
   })
 }
 
-const cant_reach = "Can't reach your saved hunts. This new one may never be saved."
-
 test "a start with the folder blocked says so, and the hunt resumes once it's back" with scenarios {
   on_a_machine(() => {
-    quit(play_small("--piece 105", two_finds, "17 points"))
+    play("--piece 105", two_finds, "17 points", (72, 16)).quit()
     block_folder()
-    for arguments in ["--piece 105", "--new", ""] { quit(play_small(arguments, "", cant_reach)) }
+    for arguments in ["--piece 105", "--new", ""] {
+      play(arguments, "", cant_reach, (72, 16)).quit()
+    }
+
     put_folder_back()
-    quit(play_small("--piece 105", "", "Welcome back: 2 of 24 found, 17 points."))
-    quit(play_small("--piece 105 --saves not/yet", "", "The piece opens"))
+    play("--piece 105", "", "Welcome back: 2 of 24 found, 17 points.", (72, 16)).quit()
+    play("--piece 105 --saves not/yet", "", "The piece opens", (72, 16)).quit()
   })
 }
 
@@ -548,7 +459,7 @@ test "however she starts, a new hunt has the usual welcome just if the folder ca
 
   on_a_machine(() => {
     put_up(obstacle)
-    quit(play_small(arguments, "", if can_look { "The piece opens" } else { cant_reach }))
+    play(arguments, "", if can_look { "The piece opens" } else { cant_reach }, (72, 16)).quit()
   })
 }
 
@@ -557,17 +468,16 @@ test "whichever call to the disk fails at the start, she gets her saved hunt or 
   set_time_limit(120s)
   arguments = each("--piece 105", "")
   on_a_machine(() => {
-    quit(play("--piece 105", opening_find, "+10 plain"))
+    play("--piece 105", opening_find, "+10 plain").quit()
 
     // This ends once a start has made all its calls without meeting the fault.
     var calls_before = 0
     while main_host().edit_disk(disk => disk.failing_calls.is_empty()) {
       main_host().edit_disk(disk => disk.failing_calls = [calls_before])
-      game = start_command(arguments, has_terminal: true)
+      game = start(arguments)
       answers = ["Welcome back", cant_reach, "is damaged: it can't be read"]
-      expect becomes_true(1s, () => answers.any(text => game.terminal_output().contains(text)))
-      game.signal(:kill)
-      _ = game.wait_for_exit(1s)
+      expect becomes_true(1s, () => answers.any(text => game.has_printed(text)))
+      game.kill()
       calls_before += 1
     }
   })
@@ -587,17 +497,17 @@ test "every start names a linked hunt once and passes over it, even if its lock 
     with scenarios {
   links_lock = each(false, true)
   on_a_machine(() => {
-    quit(play_small("--piece 105", opening_find, "+10 plain"))
+    play("--piece 105", opening_find, "+10 plain", (72, 16)).quit()
     leave_link("piece-105.hunt")
     if links_lock { leave_link(".piece-105.lock") }
     warning = "hidden-tune: the saved hunt {is_a_link}\n"
     expect run_command("--piece 105") == CommandResult { exit_code: 1, stderr: warning }
     for arguments in ["", "--new"] {
       other = play(arguments, "", "The piece opens")
-      expect not frame(other).text().contains("Piece 105 ")
-      press(other, opening_find, "+10 plain")
-      quit(other)
-      expect other.terminal_output().count(is_a_link) == 1
+      expect not other.shows("Piece 105 ")
+      other.press(opening_find, "+10 plain")
+      other.quit()
+      expect other.process.terminal_output().count(is_a_link) == 1
     }
   })
 }
@@ -607,8 +517,8 @@ test "if the hunt or its lock becomes a link during play, q asks and then names 
   on_a_machine(() => {
     game = play("--piece 105", opening_find, "+10 plain")
     leave_link(name)
-    quit_is_questioned(game)
-    game.type_text("q")
-    expect game.wait_for_exit(1s) == 1 and game.terminal_output().contains(reason)
+    game.quit_is_questioned()
+    game.process.type_text("q")
+    expect game.exit_code() == 1 and game.has_printed(reason)
   })
 }
