@@ -4,6 +4,11 @@ import ./piece { Note, Piece }
 import ./sighting { Sighting }
 import ./tune { Tune }
 
+pub const right = "\x1b[C"
+pub const up = "\x1b[A"
+pub const down = "\x1b[B"
+pub const home = "\x1b[H"
+
 // The keys that find any piece's opening tune.
 pub const opening_find = " lllllll "
 

@@ -1,10 +1,37 @@
-// Reading the roll back from the screen, as a player sees it.
+// Reading the screen back, as a player sees it.
 import colors { ColorSupport }
-import extra/tui { Color, Run, Style }
+import extra/tui { Color, Frame, Run, Style }
 import ./app { App }
 import ./palette
 import ./piece { Note, Voice, pitch_count }
 import ./roll_view { gutter }
+import ./view
+
+pub fn title(screen: Str) -> Text { screen.lines()[0] }
+
+pub fn ruler(screen: Str) -> Text { screen.lines()[view.roll_top - 1] }
+
+pub fn bars_on_ruler(screen: Str) -> List<Int> {
+  ruler(screen).words().filter_map(label => label.trim_prefix("▏").to_int())
+}
+
+pub fn status_line(screen: Str) -> Text { screen.lines().reversed()[1].trim_end() }
+
+// This has the names under the roll, or on a tall screen, the last row of the list of finds.
+pub fn line_above_status(screen: Str) -> Text { screen.lines().reversed()[2].trim_end() }
+
+pub fn rows_above_status(frame: Frame) -> List<List<tui.Run>> { frame.runs()[..frame.rows - 2] }
+
+pub fn roll_rows(frame: Frame) -> List<List<tui.Run>> {
+  rows = roll_view.rows_within(frame.rows - view.roll_top - view.rows_below_roll)
+  frame.runs()[view.roll_top..view.roll_top + rows]
+}
+
+// Returns the logbook's rows, with one space between their words.
+pub fn logbook_rows(screen: Str) -> List<Text> {
+  lines = screen.lines().map(line => line.words().list().join(" "))
+  lines.filter(line => line.trim_prefix("> ").starts_with("bar "))
+}
 
 // Returns what's left of a row's colors on a terminal that has fewer of them.
 pub fn as_displayed(runs: [Run], support: ColorSupport) -> List<Run> {

@@ -12,15 +12,15 @@ import ./snapshot { Snapshot }
 import ./status
 
 // Above the roll are the title, the cards and the ruler.
-const roll_top = 2 + cards.rows
-const rows_below_roll = 3
+pub const roll_top = 2 + cards.rows
+pub const rows_below_roll = 3
 const min_rows = roll_top + roll_view.min_rows + rows_below_roll
 const min_columns = cards.min_columns
 
 // The smallest screen is as wide as the proofs about the roll suppose.
 claim min_columns - roll_view.gutter >= roll.narrowest
 
-table action_for(key: Key) -> Action? {
+pub table action_for(key: Key) -> Action? {
   :right or :char('l')                   => :next_note
   :left or :char('h')                    => :previous_note
   :up or :char('k')                      => :voice_above
@@ -46,11 +46,11 @@ fn action_with(key: Key, mods: Mods) -> Action? {
   }
 }
 
-const key_line = "←↑↓→ move  [] scroll  -+ zoom  space mark  t tip  f log  ? help  q quit"
-const logbook_key_line = "↑↓ choose  enter show it  esc or f go back  q quit"
-const lighting_beat = 70ms
+pub const key_line = "←↑↓→ move  [] scroll  -+ zoom  space mark  t tip  f log  ? help  q quit"
+pub const logbook_key_line = "↑↓ choose  enter show it  esc or f go back  q quit"
+pub const lighting_beat = 70ms
 
-const help_lines = [
+pub const help_lines = [
   "The tune hides all through the piece: at any pitch, upside down,",
   "backward, quickened, stretched, or passed between voices. Zoom in",
   "for the quick ones, and far out for the slow ones. Beware of fakes.",

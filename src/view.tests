@@ -1,61 +1,17 @@
 // A Session runs the view with no terminal.
-
-import colors { ColorSupport }
 import ./composer
 import ./disguise
-import ./helpers { claim_sighting, find_after_tip, guess, opening_find, two_finds, walk_to }
+import ./helpers {
+  claim_sighting, down, find_after_tip, guess, home, opening_find, right, two_finds, walk_to,
+}
 import ./piece { Note }
 import ./roll
-import ./screen_reader
+import ./screen_reader {
+  bars_on_ruler, line_above_status, logbook_rows, roll_rows, rows_above_status, ruler, status_line,
+  title,
+}
 import ./sighting { Sighting }
-
-const right = "\x1b[C"
-const up = "\x1b[A"
-const down = "\x1b[B"
-const home = "\x1b[H"
-
-type Game {
-  app: App,
-  session: ui.Session,
-  has_color: Bool = true,
-  can_save: Bool = true,
-  saved: Snapshot? = none,
-}
-
-fn Game.new(size: (Int, Int) = (80, 24), piece_number: u32 = 1) -> Game {
-  Game { app: App.new(piece_number), session: ui.Session.new(size) }
-}
-
-fn Game.press(edit self, keys: Str) -> Frame {
-  @session.send_keys(keys, uses_alt: false)
-  @session.render((edit provider) => with ui.View = edit provider {
-    show(edit @app, @has_color, hunt => {
-      if @can_save { @saved = hunt }
-      @can_save
-    })
-  })
-}
-
-fn screen_after(keys: Str, size: (Int, Int) = (80, 24)) -> Text {
-  var game = Game.new(size)
-  game.press(keys).text()
-}
-
-fn title(screen: Str) -> Text { screen.lines()[0] }
-
-fn ruler(screen: Str) -> Text { screen.lines()[roll_top - 1] }
-
-fn status_line(screen: Str) -> Text { screen.lines().reversed()[1].trim_end() }
-
-// This has the names under the roll, or on a tall screen, the last row of the list of finds.
-fn line_above_status(screen: Str) -> Text { screen.lines().reversed()[2].trim_end() }
-
-fn roll_rows(frame: Frame) -> List<List<tui.Run>> {
-  rows = roll_view.rows_within(frame.rows - roll_top - rows_below_roll)
-  frame.runs()[roll_top..roll_top + rows]
-}
-
-fn rows_above_status(frame: Frame) -> List<List<tui.Run>> { frame.runs()[..frame.rows - 2] }
+import ./play/session { Game, screen_after }
 
 test "the screen shows the tune in each form, the roll and the keys" {
   screen = screen_after("", each((80, 24), (72, 16), (200, 60)))
@@ -147,39 +103,6 @@ test "a tip names a disguise and halves its points" {
 
 test "the first screen says what to do" { expect screen_after("").contains("Press Space on") }
 
-test "the help fits the smallest screen, and the key that closes it does nothing else" {
-  var game = Game.new((72, 16))
-  screen = game.press("?").text()
-  for line in help_lines { expect screen.contains(line) }
-  expect game.press(each(" ", "q", "x")).text().contains("THE TUNE")
-  expect game.app.mark is none and not game.session.has_quit()
-}
-
-test "on the smallest screen, the help says how intervals are counted, and has all its keys" {
-  screen = screen_after("?", (72, 16))
-  expect screen.contains("Intervals are counted in scale steps")
-  for keys in [
-    "← → or h l",
-    "↑ ↓ or k j",
-    "[ ] or PgUp PgDn",
-    "Home and End",
-    "- +",
-    "Space or Enter",
-    "Esc",
-    "\n  t ",
-    "\n  f ",
-    "f log",
-    key_line,
-    "Press any key to go back.",
-  ] {
-    expect screen.contains(keys)
-  }
-}
-
-test "on the smallest screen, the help says what a miss costs" {
-  expect screen_after("?", (72, 16)).contains("A miss costs 2 points")
-}
-
 test "q quits at once if there's nothing to lose, and otherwise asks first" {
   var fresh = Game.new(), game = Game { ..Game.new(), can_save: false }
   _ = fresh.press(each("q", "tq", "{opening_find}q"))
@@ -229,18 +152,6 @@ test "without color, a find is brighter than the other notes" {
   expect bright_cells[1] == bright_cells[0] + 32
 }
 
-// Returns whether the sighting is whole on the screen with its notes apart, in 256 colors, in
-// sixteen and under NO_COLOR.
-fn Game.shows_whole(edit self, found: Sighting) -> Bool {
-  for support in [ColorSupport.no_color, :ansi16, :ansi256] {
-    @has_color = support != :no_color
-    painted = roll_rows(@press(""))
-    if not screen_reader.shows_whole(painted, support, found.notes, @app) { return false }
-  }
-
-  true
-}
-
 test "every sighting is painted whole, with its notes apart, while hidden, marked and lit" {
   set_time_limit(120s)
   var game = Game.new(each((72, 16), (80, 23), (80, 24), (140, 45)), u32(each(1..4)))
@@ -262,15 +173,6 @@ test "every sighting is painted whole, with its notes apart, while hidden, marke
     expect found.notes.all(note => game.app.is_lit(note))
     expect game.shows_whole(found)
   }
-}
-
-// This is quicker than `press`, since it paints nothing.
-fn Game.tap(edit self, key: Char) { @app.act(action_for(:char(key)) else panic("no such key")) }
-
-// It zooms in first, so that the cursor skips no note.
-fn Game.find_all(edit self, sightings: [Sighting]) {
-  _ = @press("+")
-  for found in sightings { claim_sighting(edit @app, found) }
 }
 
 // Zooms to suit the sighting, and then steps along it from its first note to its last.
@@ -461,26 +363,6 @@ test "Backspace takes a mark back, whichever byte the terminal sends for it" {
   expect game.app.mark is none
 }
 
-test "Shift and an arrow close the help, as it says that any key does" {
-  expect screen_after("?\x1b[1;2C").contains("THE TUNE")
-}
-
-test "every key closes the help and does nothing else, but for Ctrl-C, Ctrl-Z and Ctrl-L" {
-  var game = Game.new((72, 16))
-  _ = game.press(" l")
-  before = copy game.app
-  keys = List.filled_by(26, at => Key.char(Char(u8(Int('a') + at))))
-    + [:char(' '), :char('?'), :enter, :tab, :backspace, :escape, :left, :end, :function(1)]
-  mods = each(tui.Mods.plain, tui.Mods.shift, tui.Mods.ctrl, tui.Mods.alt, tui.Mods.ctrl_shift)
-  for key in keys {
-    if mods is :ctrl and key is :char('c' | 'z' | 'l') { continue }
-    expect game.press("?").text().contains("Press any key")
-    game.session.send_event(:key(key, mods))
-    expect game.press("").text().contains("THE TUNE")
-    expect game.app == before
-  }
-}
-
 test "each key does what README.md's table says" {
   (keys, action) = each(
     (["\x1b[D", "h"][..], Action.previous_note),
@@ -508,10 +390,6 @@ test "each key does what README.md's table says" {
     _ = game.press(key)
     expect game.app == expected
   }
-}
-
-fn bars_on_ruler(screen: Str) -> List<Int> {
-  ruler(screen).words().filter_map(label => label.trim_prefix("▏").to_int())
 }
 
 // The alto rests in bars 186 to 189.
@@ -597,53 +475,6 @@ test "End shows the end of the last bar from a bass that stops a bar early" {
   expect game.app.cursor.note == game.app.hunt.piece.line(:bass).last()
 }
 
-// Returns the logbook's rows, with one space between their words.
-fn logbook_rows(screen: Str) -> List<Text> {
-  lines = screen.lines().map(line => line.words().list().join(" "))
-  lines.filter(line => line.trim_prefix("> ").starts_with("bar "))
-}
-
-test "the logbook lists her finds, and Enter shows one whole with her mark and score kept" {
-  var game = Game.new((80, 24), 105)
-  expect logbook_rows(game.press("{two_finds} f").text())
-    == ["bar 1 plain 10", "> bar 7 quickened ×2 7 tip"]
-
-  screen = game.press("{up}\r").text()
-  expect screen.contains("alto C5, bar 2   Now mark the other end") and screen.contains("17 points")
-  opening = copy game.app.hunt.finds[0]
-  expect game.shows_whole(opening) and game.app.cursor.note == opening.notes[4]
-  expect game.app.mark == game.app.hunt.finds[1].last()
-
-  // She was in the soprano, but the alto is her own voice now.
-  expect status_line(game.press("]]]").text()).starts_with("alto ")
-}
-
-test "Esc or f leaves the logbook with nothing changed" {
-  var game = Game.new((72, 16), 105)
-  screen = game.press(two_finds + each("", " l", "t")).text()
-  before = copy game.app
-  expect game.press("fk").text() != screen
-  expect game.press(each("\x1b", "f")).text() == screen and game.app == before
-}
-
-test "the hunt's other keys do nothing in the logbook" {
-  var game = Game.new((80, 24), 105)
-  _ = game.press("{two_finds} f")
-  before = copy game.app
-  for key in "hl[]HLgG+- t?x\x7f\x08".char_list().map(char => "{char}") + [right, home] {
-    _ = game.press(key)
-    expect game.app == before
-  }
-}
-
-test "an empty logbook says so and has nothing to choose, and q quits from it" {
-  var game = Game.new()
-  screen = game.press("f").text()
-  expect screen.contains("No finds yet.") and game.press("jk\r").text() == screen
-  _ = game.press("q")
-  expect game.session.has_quit()
-}
-
 test "q asks first in the logbook too, and any other key only takes the question back" {
   var game = Game { ..Game.new((72, 16), 105), can_save: false }
   page = game.press("{two_finds}f").text()
@@ -652,50 +483,6 @@ test "q asks first in the logbook too, and any other key only takes the question
   expect not game.session.has_quit()
   _ = game.press("q")
   expect game.session.has_quit()
-}
-
-test "on the smallest screen, a full logbook begins at her latest find and reaches every row" {
-  var game = Game.new((72, 16), 105)
-  all = copy game.app.sightings
-  game.find_all(all[10..] + all[..10])
-  rows = all.map(found => "> bar {found.bar()} {disguise.name(found)} {disguise.points(found)}")
-  expect rows[0].starts_with("> bar 1 ") and rows[23].starts_with("> bar 253 ")
-
-  expect logbook_rows(game.press("f").text()).has(rows[9])
-  (back, forward) = each((up, down), ("k", "j"))
-  for step in 1..=12 {
-    expect logbook_rows(game.press(back).text()).has(rows[max(9 - step, 0)])
-  }
-
-  for step in 1..=26 {
-    expect logbook_rows(game.press(forward).text()).has(rows[min(step, 23)])
-  }
-}
-
-// Piece 8119 has a sighting that leaves the rows of its fifth note's voice.
-test "on the smallest screen, the logbook shows each find whole" {
-  var game = Game.new((72, 16), 8119)
-  all = copy game.app.sightings
-  game.find_all(all)
-  for back, found in all.reversed() {
-    _ = game.press("f{"k".repeat(back)}\r")
-    expect game.shows_whole(found)
-  }
-}
-
-test "the logbook counts what's still hidden, under each kind that's true of it" {
-  var game = Game.new(each((80, 24), (72, 16)), 105)
-  expect game.press("f").text().contains("24 in all, 1 plain,")
-  screen = game.press("f{two_finds} f").text()
-  expect screen.lines()[2..4].map(line => line.trim()) == [
-    "Still hidden: 22 in all, 0 plain, 12 upside down, 12 backward,",
-    "10 stretched, 6 quickened, 8 shared",
-  ]
-
-  expect screen.contains(logbook_key_line) and screen.contains("17 points")
-
-  // A sighting that a tip has shown is hidden until she claims it.
-  expect game.press("ftf").text().contains("22 in all")
 }
 
 test "every page says Not saved until a later save has kept everything" {
@@ -726,12 +513,6 @@ test "q asks first in a finished hunt that isn't saved" {
   expect game.press("q").text().contains("Press q again") and game.app.is_complete()
 }
 
-// Returns the game that she'd come back to, on the smallest screen.
-fn Game.resumed(self) -> Game {
-  app = App.resume(@app.snapshot()) else panic("it's damaged")
-  Game { ..Game.new((72, 16)), app, has_color: @has_color }
-}
-
 // A resize would move this view, to make room beside the cursor.
 test "on a screen of the same size, a resumed hunt keeps a view with the cursor at its edge" {
   var left = Game.new((72, 16), 105)
@@ -743,13 +524,6 @@ test "on a screen of the same size, a resumed hunt keeps a view with the cursor 
 }
 
 const not_the_tune = "That isn't the tune. Mark the first and the last of its eight notes."
-
-// Returns the status line after these keys, and the score in the title.
-fn Game.answer(edit self, keys: Str) -> (Text, Text) {
-  screen = @press(keys).text()
-  score = title(screen).cut_text("found, ").1 else panic("the title has no score")
-  (status_line(screen), score)
-}
 
 test "a miss costs 2 points, which the smallest screen says whole, and then its pair is free" {
   var game = Game.new((72, 16), 105)
@@ -807,16 +581,6 @@ test "if a miss can't be saved, the title says so unless it was free, and q asks
   game.can_save = false
   expect game.press(keys).text().contains("Not saved") == is_charged
   expect game.press("q").text().contains("Press q again") and not game.session.has_quit()
-}
-
-test "on the smallest screen, the sum of her misses takes no row from a full logbook" {
-  var game = Game.new((72, 16), 105)
-  game.find_all(game.app.sightings)
-  _ = game.press("g{guess.repeat(3)}f")
-  for _ in 0..24 {
-    page = game.press("k").text()
-    expect logbook_rows(page).size == 7 and line_above_status(page).trim() == "Lost on misses: 6"
-  }
 }
 
 test "a resumed hunt's greeting says that a mark is set, though it's off the screen" {
