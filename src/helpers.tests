@@ -21,6 +21,7 @@ pub const two_finds = "{opening_find}t{find_after_tip}"
 // These claim the cursor's note and the next, which are never a sighting's ends.
 pub const guess = " l "
 
+pub const not_the_tune = "That isn't the tune. Mark the first and the last of its eight notes."
 pub const question = "Some or all of this hunt isn't saved. Press q again to quit."
 pub const cant_reach = "Can't reach your saved hunts. This new one may never be saved."
 
