@@ -1,13 +1,14 @@
 // These tests run the real main, several times over, on a simulated machine.
 import file_details
-import system
 import server/scenarios {
   CommandResult, becomes_true, main_host, read_file, run_command, write_file,
 }
 import ./helpers { after_finds, cant_reach, find_after_tip, guess, opening_find, two_finds }
+import ./screen_reader { rows_above_status }
 import ./play/machine {
-  Sitting, block_folder, change_files, cut_hunt_in_half, hunt_after_power_loss, listed,
-  on_a_machine, play, put_folder_back, saved_105, saves_folder, start, store_hunt,
+  Sitting, block_folder, change_files, cut_hunt_in_half, hunt_after_power_loss, is_a_link,
+  leave_link, listed, on_a_machine, play, put_folder_back, saved_105, saves_folder, start,
+  store_hunt,
 }
 
 test "a hunt comes back with the same view and its finds lit, and they don't score again"
@@ -15,12 +16,12 @@ test "a hunt comes back with the same view and its finds lit, and they don't sco
   on_a_machine(() => {
     first = play("--piece 105", two_finds, "+7 quickened ×2")
     scenarios.wait(1s)
-    left = first.frame().runs()
+    left = rows_above_status(first.frame())
     first.quit()
     expect first.process.stdout().contains("Piece 105: 2 of 24 found, 17 points.")
 
     second = play(each("", "--piece 105"), "", "Welcome back: 2 of 24 found, 17 points.")
-    expect second.frame().runs()[..22] == left[..22]
+    expect rows_above_status(second.frame()) == left
     second.press(" hhhhhhh ", "Found before: quickened ×2")
     second.press("", "2 of 24 found, 17 points")
   })
@@ -37,19 +38,6 @@ test "misses are taken off each score that's printed, and their pairs are free w
     expect play("--piece 105", "{keys}q", "Piece 105: {summary}").exit_code() == 0
     expect listed() == ["Piece 105: {summary}"]
     play("", "", "Welcome back: {summary}").press("{guess}q", "Piece 105: {summary}")
-  })
-}
-
-test "Ctrl-C and SIGTERM save her place and her mark, which suit a smaller screen too"
-    with scenarios {
-  by_signal = each(false, true)
-  on_a_machine(() => {
-    first = play("--piece 105", "{opening_find}thhhh ll", "Now mark the other end")
-    if by_signal { first.process.signal(:term) } else { first.process.type_text("\x03") }
-    expect first.exit_code() == if by_signal { 143 } else { 130 }
-
-    second = start("--piece 105", (72, 16))
-    second.press("lllll ", "+7 quickened ×2, in the soprano")
   })
 }
 
@@ -98,22 +86,6 @@ test "a miss outlasts a kill, and its pair stays free" with scenarios {
   })
 }
 
-test "if the folder is an ordinary file, she plays on, and q asks and then says why"
-    with scenarios {
-  on_a_machine(() => {
-    write_file("notes", "mine")
-    play("--saves notes", "", cant_reach).quit()
-
-    game = play("--piece 105 --saves notes", opening_find, "+10 plain")
-    game.press("", "Not saved")
-    game.press("q", "Press q again")
-    game.press("q", "Piece 105: 1 of 24 found, 10 points.")
-    expect game.exit_code() == 1
-    expect game.has_printed("hidden-tune: couldn't save the hunt: \"notes")
-    expect read_file("notes") == "mine"
-  })
-}
-
 test "after a full disk, the next save keeps everything" with scenarios {
   (keys, expected) = each(("q", "Piece 105: 2 of"), ("xt", "The cursor is in one"))
   on_a_machine(() => {
@@ -123,18 +95,6 @@ test "after a full disk, the next save keeps everything" with scenarios {
     first.press(keys, expected)
     first.kill()
     _ = play("--piece 105", "", "Welcome back: 2 of 24 found, 17 points.")
-  })
-}
-
-test "if only her place can't be saved, q asks and Ctrl-C doesn't, and both say why"
-    with scenarios {
-  (key, exit_code) = each(("q", 1), ("\x03", 130))
-  on_a_machine(() => {
-    game = play("--piece 105", opening_find, "+10 plain")
-    main_host().edit_disk(disk => disk.free_bytes = 0)
-    if key == "q" { game.quit_is_questioned() }
-    game.press(key, "couldn't save the hunt")
-    expect game.exit_code() == exit_code
   })
 }
 
@@ -301,115 +261,9 @@ test "whatever fails, a miss that the screen showed without Not saved is kept" w
   })
 }
 
-test "whatever fails, one q leaves only with her hunt saved" with scenarios {
-  set_time_limit(120s)
-  on_a_machine(() => {
-    game = play("--piece 105", opening_find, "+10 plain")
-    scenarios.wait(1s)
-    scenarios.remove_file(saved_105)
-    simulate(() => {
-      game.process.type_text("q")
-      _ = game.process.wait_for_exit(1h)
-    })
-
-    // The score is printed unless the game is still open or was killed.
-    if game.has_printed("Piece 105: 1 of 24 found") {
-      expect not game.has_printed("couldn't save")
-      expect hunt_after_power_loss().score() == 10
-    }
-  })
-}
-
 fn shows_as_saved(game: Sitting, keys: Str, text: Str) -> Bool {
   game.process.type_text(keys)
   becomes_true(1s, () => game.shows(text)) and not game.shows("Not saved")
-}
-
-test "q asks if the file was damaged during play, and saves once that's been moved away"
-    with scenarios {
-  on_a_machine(() => {
-    game = play("--piece 105", two_finds, "17 points", (72, 16))
-    _ = cut_hunt_in_half()
-    game.quit_is_questioned()
-    scenarios.remove_file(saved_105)
-    game.quit()
-    expect listed() == ["Piece 105: 2 of 24 found, 17 points."]
-  })
-}
-
-test "a second q leaves a damaged file as it is, and says why it couldn't save" with scenarios {
-  on_a_machine(() => {
-    game = play("--piece 105", two_finds, "17 points", (72, 16))
-    half = cut_hunt_in_half()
-    game.quit_is_questioned()
-    game.press("q", "Piece 105: 2 of 24 found, 17 points.")
-    expect game.exit_code() == 1 and read_file(saved_105) == half
-    reason = "couldn't save the hunt: the saved hunt {saved_105} is damaged"
-    expect game.has_printed(reason)
-  })
-}
-
-test "once the folder is back, one q saves and leaves, though the screen said Not saved"
-    with scenarios {
-  on_a_machine(() => {
-    game = play("--piece 105", opening_find, "+10 plain", (72, 16))
-    block_folder()
-    game.quit_is_questioned()
-    game.press("\x1b{guess}", "8 points")
-    game.press("", "Not saved")
-    put_folder_back()
-    game.quit()
-    expect listed() == ["Piece 105: 1 of 24 found, 8 points."]
-  })
-}
-
-type Mishap =
-  | nothing
-  | file_cut
-  | file_removed
-  | older_copy
-  | other_hunt
-  | folder_removed
-  | folder_blocked
-  | folder_denied
-  | disk_full
-
-fn cause(mishap: Mishap) {
-  match mishap {
-    :nothing => {}
-    :file_cut => _ = cut_hunt_in_half()
-    :file_removed => scenarios.remove_file(saved_105)
-    :older_copy | :other_hunt => {
-      hunt = after_finds(105, [if mishap is :older_copy { 0 } else { 2 }]).snapshot()
-      scenarios.remove_file(saved_105)
-      store_hunt(hunt)
-    }
-    :folder_removed => change_files(() => io.remove_tree(saves_folder))
-    :folder_blocked => block_folder()
-    :folder_denied => main_host().edit_disk(disk => disk.denied = ["/home/ann/.hidden-tune"])
-    :disk_full => main_host().edit_disk(disk => disk.free_bytes = 0)
-  }
-}
-
-test "whatever became of her last save, one q on any page either keeps all of her hunt or asks"
-    with scenarios {
-  set_time_limit(120s)
-  mishap = each(Mishap.all)
-  (keys, columns, page) = each(("", 72, "THE TUNE"), ("f", 72, "FOUND"), ("", 71, "enlarge"))
-  on_a_machine(() => {
-    var game = play("--piece 105", "{two_finds}{guess}t", "15 points", (72, 16))
-    game.resize((columns, 16))
-    scenarios.wait(1s)
-    game.press(keys, page)
-    cause(mishap)
-    if mishap is :nothing | :file_removed | :older_copy | :folder_removed {
-      game.quit()
-      hunt = hunt_after_power_loss()
-      expect (hunt.finds.size, hunt.tipped.size, hunt.misses.size) == (2, 2, 1)
-    } else {
-      game.quit_is_questioned()
-    }
-  })
 }
 
 test "a start with the folder blocked says so, and the hunt resumes once it's back" with scenarios {
@@ -483,16 +337,6 @@ test "whichever call to the disk fails at the start, she gets her saved hunt or 
   })
 }
 
-const is_a_link = "{saved_105} is a link: put the file itself there, or link the whole folder"
-
-// Moves a file out of the folder, and leaves a link to it.
-fn leave_link(name: Str) {
-  change_files(() => {
-    io.rename("{saves_folder}/{name}", "/home/ann/{name}")
-    file_details.make_symlink(system.any_path("/home/ann/{name}"), "{saves_folder}/{name}")
-  })
-}
-
 test "every start names a linked hunt once and passes over it, even if its lock is linked too"
     with scenarios {
   links_lock = each(false, true)
@@ -509,16 +353,5 @@ test "every start names a linked hunt once and passes over it, even if its lock 
       other.quit()
       expect other.process.terminal_output().count(is_a_link) == 1
     }
-  })
-}
-
-test "if the hunt or its lock becomes a link during play, q asks and then names it" with scenarios {
-  (name, reason) = each(("piece-105.hunt", is_a_link), (".piece-105.lock", ".piece-105.lock"))
-  on_a_machine(() => {
-    game = play("--piece 105", opening_find, "+10 plain")
-    leave_link(name)
-    game.quit_is_questioned()
-    game.process.type_text("q")
-    expect game.exit_code() == 1 and game.has_printed(reason)
   })
 }

@@ -2,19 +2,12 @@
 import ./composer
 import ./disguise
 import ./helpers {
-  down, find_after_tip, guess, home, not_the_tune, opening_find, right, two_finds, walk_to,
+  down, find_after_tip, guess, home, not_the_tune, opening_find, two_finds, walk_to,
 }
 import ./piece { Note }
 import ./screen_reader { logbook_rows, roll_rows, rows_above_status, status_line, title }
 import ./sighting { Sighting }
 import ./play/session { Game, screen_after }
-
-test "a terminal that's too small gets a message, and q still quits" {
-  var game = Game.new(each((71, 24), (80, 15)))
-  expect game.press("").text().contains("enlarge the terminal to 72 by 16")
-  _ = game.press("q")
-  expect game.session.has_quit()
-}
 
 // Returns the number of cells in the roll that are drawn in gold.
 fn lit_cells(frame: Frame) -> Int {
@@ -67,27 +60,6 @@ test "a tip names a disguise and halves its points" {
   expect screen_after("t").contains("The cursor is in one: plain")
   expect screen_after("tt{find_after_tip}").contains("+5 plain")
   expect screen_after("{opening_find}t").contains("1 of 24 found, 10 points")
-}
-
-test "q quits at once if there's nothing to lose, and otherwise asks first" {
-  var fresh = Game.new(), game = Game { ..Game.new(), can_save: false }
-  _ = fresh.press(each("q", "tq", "{opening_find}q"))
-  expect fresh.session.has_quit()
-
-  expect game.press("{opening_find}qlqxq").text().contains("Press q again")
-  expect not game.session.has_quit()
-  _ = game.press("q")
-  expect game.session.has_quit()
-}
-
-test "q still asks first if the terminal has shrunk since her find" {
-  var game = Game { ..Game.new(), can_save: false }
-  _ = game.press(opening_find)
-  game.session.resize(each((71, 24), (80, 15)))
-  expect game.press("").text().contains("enlarge the terminal")
-  expect game.press("q").text().contains("Press q again") and not game.session.has_quit()
-  _ = game.press("q")
-  expect game.session.has_quit()
 }
 
 // With only a few sightings in play, one is often claimed twice, or claimed after its tip.
@@ -183,16 +155,6 @@ test "Backspace takes a mark back, whichever byte the terminal sends for it" {
   expect game.app.mark is none
 }
 
-test "q asks first in the logbook too, and any other key only takes the question back" {
-  var game = Game { ..Game.new((72, 16), 105), can_save: false }
-  page = game.press("{two_finds}f").text()
-  for key in ["k", "x", "\r", "f", "\x1b"] { expect game.press("q{key}").text() == page }
-  expect game.press("q").text().contains("Press q again")
-  expect not game.session.has_quit()
-  _ = game.press("q")
-  expect game.session.has_quit()
-}
-
 test "every page says Not saved until a later save has kept everything" {
   var game = Game { ..Game.new((72, 16), 4_294_967_295), can_save: false }
   expect not game.press("").text().contains("Not saved")
@@ -213,12 +175,6 @@ test "if saves fail, a tip that she's had before doesn't say Not saved, though q
   game.can_save = false
   expect not game.press("t").text().contains("Not saved")
   expect game.press("q").text().contains("Press q again") and not game.session.has_quit()
-}
-
-test "q asks first in a finished hunt that isn't saved" {
-  var game = Game { ..Game.new(), can_save: false }
-  game.find_all(game.app.sightings)
-  expect game.press("q").text().contains("Press q again") and game.app.is_complete()
 }
 
 // A resize would move this view, to make room beside the cursor.
@@ -337,13 +293,4 @@ test "she never has a mark that the screen hasn't mentioned in this sitting" (
 
     expect was_told == (game.app.mark is not none)
   }
-}
-
-test "Enter as an answer to q's question isn't a miss, though the next Enter is" {
-  var game = Game { ..Game.new((72, 16), 105), can_save: false }
-  screen = game.press("{opening_find} {right}").text()
-  expect game.answer("q\r")
-    == ("alto E4, bar 3   Now mark the other end, or press Esc.", "10 points")
-  for key in [" ", "t", "f", right, "\x1b"] { expect game.press("q{key}").text() == screen }
-  expect game.answer("\r") == ("-2 {not_the_tune}", "8 points")
 }

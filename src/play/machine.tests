@@ -1,5 +1,7 @@
 // Helpers that run the real main, several times over, on a simulated machine.
+import file_details
 import io
+import system
 import extra/tui { Dimension, Frame }
 import server/scenarios {
   HostProcess, becomes_true, main_host, read_file, run_command, start_command, write_file,
@@ -12,6 +14,7 @@ import ../snapshot { Snapshot }
 
 pub const saves_folder: Path = "/home/ann/.hidden-tune"
 pub const saved_105 = "/home/ann/.hidden-tune/piece-105.hunt"
+pub const is_a_link = "{saved_105} is a link: put the file itself there, or link the whole folder"
 
 pub fn on_a_machine(scene: fn()) {
   scenarios.run(main.main, autostart: false, settings: ["HOME=/home/ann"], scene)
@@ -119,4 +122,12 @@ pub fn cut_hunt_in_half() -> Text {
   half = whole.first_bytes(whole.size / 2)
   write_file(saved_105, half)
   half
+}
+
+// Moves a file out of the folder, and leaves a link to it.
+pub fn leave_link(name: Str) {
+  change_files(() => {
+    io.rename("{saves_folder}/{name}", "/home/ann/{name}")
+    file_details.make_symlink(system.any_path("/home/ann/{name}"), "{saves_folder}/{name}")
+  })
 }
