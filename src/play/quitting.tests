@@ -8,6 +8,34 @@ import ./machine {
 }
 import ./session { Game }
 
+type Mishap =
+  | nothing
+  | file_cut
+  | file_removed
+  | older_copy
+  | other_hunt
+  | folder_removed
+  | folder_blocked
+  | folder_denied
+  | disk_full
+
+fn cause(mishap: Mishap) {
+  match mishap {
+    :nothing => {}
+    :file_cut => _ = cut_hunt_in_half()
+    :file_removed => scenarios.remove_file(saved_105)
+    :older_copy | :other_hunt => {
+      hunt = after_finds(105, [if mishap is :older_copy { 0 } else { 2 }]).snapshot()
+      scenarios.remove_file(saved_105)
+      store_hunt(hunt)
+    }
+    :folder_removed => change_files(() => io.remove_tree(saves_folder))
+    :folder_blocked => block_folder()
+    :folder_denied => main_host().edit_disk(disk => disk.denied = ["/home/ann/.hidden-tune"])
+    :disk_full => main_host().edit_disk(disk => disk.free_bytes = 0)
+  }
+}
+
 test "q saves and quits, or asks first if that save fails" {
   var fresh = Game.new(), game = Game { ..Game.new(), can_save: false }
   _ = fresh.press(each("q", "tq", "{opening_find}q"))
@@ -124,34 +152,6 @@ test "if the hunt or its lock becomes a link during play, q asks and then names 
     game.process.type_text("q")
     expect game.exit_code() == 1 and game.has_printed(reason)
   })
-}
-
-type Mishap =
-  | nothing
-  | file_cut
-  | file_removed
-  | older_copy
-  | other_hunt
-  | folder_removed
-  | folder_blocked
-  | folder_denied
-  | disk_full
-
-fn cause(mishap: Mishap) {
-  match mishap {
-    :nothing => {}
-    :file_cut => _ = cut_hunt_in_half()
-    :file_removed => scenarios.remove_file(saved_105)
-    :older_copy | :other_hunt => {
-      hunt = after_finds(105, [if mishap is :older_copy { 0 } else { 2 }]).snapshot()
-      scenarios.remove_file(saved_105)
-      store_hunt(hunt)
-    }
-    :folder_removed => change_files(() => io.remove_tree(saves_folder))
-    :folder_blocked => block_folder()
-    :folder_denied => main_host().edit_disk(disk => disk.denied = ["/home/ann/.hidden-tune"])
-    :disk_full => main_host().edit_disk(disk => disk.free_bytes = 0)
-  }
 }
 
 test "whatever became of her last save, one q on any page either keeps all of her hunt or asks"

@@ -7,6 +7,11 @@ import ../sighting { Sighting }
 import ../view
 import ./session { Game }
 
+// With only a few sightings in play, one is often claimed twice, or claimed after its tip.
+type Early = Int where 0 <= it < 4
+type Move = find(Early) | miss(Early, is_backward: Bool) | tip | wander(u8) | resize(u8, u8) | wait
+type Moves = List<Move> where it.size <= 24
+
 test "a wrong claim is refused, and clears the mark" {
   var game = Game.new()
   expect game.press(" lll ").text().contains("That isn't the tune")
@@ -61,11 +66,6 @@ test "marking one note twice, taking a mark back and claiming a find again aren'
   expect game.answer(" hhhhhhh ") == ("Found before: plain", "10 points")
   expect not game.press("f").text().contains("miss")
 }
-
-// With only a few sightings in play, one is often claimed twice, or claimed after its tip.
-type Early = Int where 0 <= it < 4
-type Move = find(Early) | miss(Early, is_backward: Bool) | tip | wander(u8) | resize(u8, u8) | wait
-type Moves = List<Move> where it.size <= 24
 
 test "whatever she does, the title agrees with a plain tally of her finds and misses" (
   moves: Moves,

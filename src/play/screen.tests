@@ -4,7 +4,6 @@ import ../disguise
 import ../helpers { claim_sighting, opening_find }
 import ../piece
 import ../screen_reader { line_above_status, roll_rows, ruler, title }
-import ./machine { listed }
 import ./session { Game, screen_after }
 
 test "the screen shows the tune in each form, the roll and the keys" {

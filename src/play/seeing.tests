@@ -72,3 +72,16 @@ test "on screens of other sizes too, the keys show each planted tune whole with 
   set_time_limit(120s)
   find_planted_by_keys(each((72, 16), (73, 17), (80, 23), (80, 24), (72, 39), (140, 45)), 288)
 }
+
+// Piece 8119 has an accident in the tenor, whose middle note alone is the alto's.
+test "on the smallest screen, a tip shows all of a sighting that leaves the cursor's voice" {
+  var game = Game.new((72, 16), 8119)
+  planted = composer.compose(8119).planted
+  accident = copy game.app.sightings.first_where(found => not planted.has(found))
+    else panic("piece 8119 no longer has an accident, so choose another")
+  _ = game.press("+")
+  walk_to(edit game.app, accident.first())
+  _ = game.press("t")
+  expect game.app.notice == :tip(accident)
+  expect game.shows_whole(accident)
+}
