@@ -22,6 +22,7 @@ pub const two_finds = "{opening_find}t{find_after_tip}"
 pub const guess = " l "
 
 pub const not_the_tune = "That isn't the tune. Mark the first and the last of its eight notes."
+pub const reminder = "Now mark the other end, or press Esc."
 pub const question = "Some or all of this hunt isn't saved. Press q again to quit."
 pub const cant_reach = "Can't reach your saved hunts. This new one may never be saved."
 

@@ -73,6 +73,13 @@ test "with no home folder she's warned but can play, and is told why her tip isn
   expect Stdout.out.contains(cant_reach)
 }
 
+test "with no home folder, --list says to name a folder" {
+  Env.arguments = ["--list"]
+  expect main() == 1 and Stdout.out.is_empty()
+  expect Log.lines
+    == ["hidden-tune: can't list the hunts: there's no home folder, so name a folder with --saves"]
+}
+
 test "Ctrl-C, Ctrl-Z and Ctrl-L keep their meanings while q's question is showing" {
   run_as_written()
   (key, exit_code, times_drawn) = each(("\x03", 130, 1), ("\x1a", 1, 2), ("\x0c", 1, 2))

@@ -1,8 +1,8 @@
 // Marks, finds and tips.
 import extra/tui { Frame }
-import ../helpers { find_after_tip, opening_find }
+import ../helpers { find_after_tip, home, opening_find, reminder, right }
 import ../palette
-import ../screen_reader { roll_rows, status_line }
+import ../screen_reader { roll_rows, status_line, title }
 import ../view
 import ./session { Game, screen_after }
 
@@ -58,4 +58,12 @@ test "a tip names a disguise and halves its points" {
   expect screen_after("t").contains("The cursor is in one: plain")
   expect screen_after("tt{find_after_tip}").contains("+5 plain")
   expect screen_after("{opening_find}t").contains("1 of 24 found, 10 points")
+}
+
+test "in a finished hunt, t says so and leaves her mark, which can still be a miss" {
+  var game = Game.new((72, 16), 105)
+  game.find_all(game.app.sightings)
+  expect game.answer("+++++++{home} t") == ("There's nothing left to find. Bravo!", "485 points")
+  expect game.answer(right).0.ends_with(reminder)
+  expect title(game.press(" ").text()).ends_with("All 24 found, 483 points")
 }

@@ -1,7 +1,9 @@
 // The logbook, which f opens. What q does there is in quitting.tests.
 import ../disguise
-import ../helpers { down, guess, home, right, two_finds, up }
-import ../screen_reader { line_above_status, logbook_rows, status_line }
+import ../helpers {
+  down, find_after_tip, guess, home, not_the_tune, opening_find, reminder, right, two_finds, up,
+}
+import ../screen_reader { line_above_status, logbook_rows, status_line, title }
 import ../view
 import ./session { Game }
 
@@ -33,6 +35,23 @@ test "the logbook lists her finds, and Enter shows one whole with her mark and s
 
   // She was in the soprano, but the alto is her own voice now.
   expect status_line(game.press("]]]").text()).starts_with("alto ")
+}
+
+test "Enter leaves the logbook, so a second Enter is a mark and may be a miss" {
+  var game = Game.new((72, 16), 105)
+  expect game.answer("{opening_find}]] f\r") == ("alto C5, bar 2   {reminder}", "10 points")
+  expect game.answer("\r") == ("-2 {not_the_tune}", "8 points")
+}
+
+test "on a note that two finds share, the status names the later, though she chose the other" {
+  var game = Game.new((80, 24), 63336)
+  expect game.answer("]]]]]]]t{find_after_tip}").0 == "+5 plain, in the alto"
+  expect game.answer("t{find_after_tip}").0 == "+10 upside down, backward, in the alto"
+
+  page = game.press("f{up}").text()
+  expect title(page).ends_with("2 of 25 found, 15 points")
+  expect logbook_rows(page).has("> bar 16 plain 5 tip")
+  expect game.answer("\r").0 == "alto E4, bar 17   upside down, backward"
 }
 
 test "on the smallest screen, a full logbook begins at her latest find and reaches every row" {

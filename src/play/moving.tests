@@ -41,6 +41,13 @@ test "the keys move the cursor, and the status says where it is" {
   expect screen_after("G").contains("bar 256")
 }
 
+test "_ and = zoom as - and + do" {
+  var game = Game.new((72, 16), 105)
+  (zoom_out, zoom_in) = each(("_", "="), ("-", "+"))
+  expect bars_on_ruler(game.press(zoom_out).text()) == [1, 3, 5, 7, 9]
+  expect bars_on_ruler(game.press(zoom_in).text()) == [1, 2, 3, 4, 5]
+}
+
 // The alto rests in bars 186 to 189.
 test "paging through piece 105 up close shows every bar, either way and from any voice" {
   set_time_limit(120s)

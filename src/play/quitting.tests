@@ -1,7 +1,11 @@
 // q, its question, and the other ways to leave. main.tests has what they do to the terminal.
+import file_details
 import io
 import server/scenarios { main_host, read_file, write_file }
-import ../helpers { after_finds, cant_reach, guess, not_the_tune, opening_find, right, two_finds }
+import ../helpers {
+  after_finds, cant_reach, guess, not_the_tune, opening_find, question, reminder, right, two_finds,
+}
+import ../screen_reader { status_line }
 import ./machine {
   block_folder, change_files, cut_hunt_in_half, hunt_after_power_loss, is_a_link, leave_link,
   listed, on_a_machine, play, put_folder_back, saved_105, saves_folder, start, store_hunt,
@@ -80,11 +84,39 @@ test "q still asks first if the terminal has shrunk since her find" {
   expect game.session.has_quit()
 }
 
+test "a screen that's too small ignores the other keys, so q's question stays" with scenarios {
+  on_a_machine(() => {
+    write_file("notes", "mine")
+    var game = play("--piece 105 --saves notes", "{opening_find}q", question, (72, 16))
+    game.resize((71, 16))
+    scenarios.wait(1s)
+    game.process.type_text("t\r\x1b")
+    scenarios.wait(1s)
+    for text in ["Not saved", question, "Please enlarge the terminal"] { expect game.shows(text) }
+
+    game.resize((72, 16))
+    scenarios.wait(1s)
+    expect status_line(game.frame().text()) == question and game.shows("1 of 24 found, 10 points")
+    game.process.type_text("q")
+    expect game.exit_code() == 1
+  })
+}
+
+test "q asks on a screen that's too small for the help, which is then closed" {
+  var game = Game { ..Game.new(), can_save: false }
+  _ = game.press("t?")
+  game.session.resize((71, 24))
+  expect game.press("q").text().contains(question)
+  game.session.resize((80, 24))
+  screen = game.press("").text()
+  expect screen.contains("THE TUNE") and status_line(screen) == question
+  expect game.press("x").text().contains("THE TUNE")
+}
+
 test "Enter as an answer to q's question isn't a miss, though the next Enter is" {
   var game = Game { ..Game.new((72, 16), 105), can_save: false }
   screen = game.press("{opening_find} {right}").text()
-  expect game.answer("q\r")
-    == ("alto E4, bar 3   Now mark the other end, or press Esc.", "10 points")
+  expect game.answer("q\r") == ("alto E4, bar 3   {reminder}", "10 points")
   for key in [" ", "t", "f", right, "\x1b"] { expect game.press("q{key}").text() == screen }
   expect game.answer("\r") == ("-2 {not_the_tune}", "8 points")
 }
@@ -154,6 +186,23 @@ test "if the hunt or its lock becomes a link during play, q asks and then names 
   })
 }
 
+test "a hunt with a linked lock resumes, and a second q saves it once the link is gone"
+    with scenarios {
+  on_a_machine(() => {
+    play("--piece 105", opening_find, "+10 plain", (72, 16)).quit()
+    lock: Path = "{saves_folder}/.piece-105.lock"
+    change_files(() => {
+      io.rename(lock, "{saves_folder}/moved")
+      file_details.make_symlink("moved", lock)
+    })
+
+    game = play("--piece 105", "", "Welcome back: 1 of 24 found, 10 points.", (72, 16))
+    game.quit_is_questioned()
+    change_files(() => io.remove(lock))
+    game.quit()
+  })
+}
+
 test "whatever became of her last save, one q on any page either keeps all of her hunt or asks"
     with scenarios {
   set_time_limit(120s)
@@ -203,6 +252,18 @@ test "if only her place can't be saved, q asks and Ctrl-C doesn't, and both say 
     if key == "q" { game.quit_is_questioned() }
     game.press(key, "couldn't save the hunt")
     expect game.exit_code() == exit_code
+  })
+}
+
+test "Ctrl-C leaves a damaged file as it is without asking, and says why it couldn't save"
+    with scenarios {
+  on_a_machine(() => {
+    game = play("--piece 105", opening_find, "+10 plain", (72, 16))
+    half = cut_hunt_in_half()
+    game.press("\x03", "Piece 105: 1 of 24 found, 10 points.")
+    expect game.exit_code() == 130 and read_file(saved_105) == half
+    reason = "the saved hunt {saved_105} is damaged: it's cut short or garbled"
+    expect game.has_printed("couldn't save the hunt: {reason}") and not game.has_printed(question)
   })
 }
 

@@ -1,6 +1,6 @@
 // What she comes back to, and how it greets her.
 import server/scenarios
-import ../helpers { down, guess, home, opening_find, two_finds }
+import ../helpers { down, guess, home, opening_find, reminder, two_finds }
 import ../screen_reader { rows_above_status, status_line }
 import ./machine { listed, on_a_machine, play }
 import ./session { Game }
@@ -86,8 +86,7 @@ test "she never has a mark that the screen hasn't mentioned in this sitting" (
 
     if step is :come_back or game.app.mark is none { was_told = false }
     line = status_line(game.press("").text())
-    if line.ends_with("Now mark the other end, or press Esc.")
-        or line.ends_with(" A mark is set (Esc cancels).") {
+    if line.ends_with(reminder) or line.ends_with(" A mark is set (Esc cancels).") {
       was_told = true
     }
 
