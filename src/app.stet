@@ -14,6 +14,7 @@ part app/marking, app/moving, app/pages, app/resuming, app/saving, app/tips
 // A tip puts the cursor on this note of a sighting.
 const middle = note_count / 2
 
+// What she can do on the hunt's page.
 pub type Action =
   | next_note
   | previous_note
@@ -28,9 +29,15 @@ pub type Action =
   | mark
   | unmark
   | tip
-  | help
 
-// What the game has to say, until the player's next action.
+// What's showing, which decides what each key does.
+pub type Page =
+  | hunt
+  | help
+  | logbook(chosen_row: Size)
+  | quit_question(behind: Page)  // It covers only the status line of the page behind it.
+
+// What the hunt's page has to say, until the player's next action.
 pub type Notice =
   | welcome
   | welcome_back
@@ -39,8 +46,6 @@ pub type Notice =
   | tip(Sighting)
   | revisit(Sighting)  // a find that she chose in the logbook
   | nothing_left
-  | help
-  | confirm_quit
 
 pub type App {
   pub readonly piece_number: u32,
@@ -50,13 +55,14 @@ pub type App {
   own_voice: Voice,  // A scroll borrows another while this one has no note on the screen.
   pub readonly camera: Camera,
   pub readonly mark: Note? = none,  // one end of the passage that she's about to claim
+  pub readonly page: Page = :hunt,
   pub readonly notice: Notice? = :welcome,
-  pub readonly logbook_row: Size? = none,  // the chosen one, while the logbook is open
-  pub readonly is_unsaved: Bool = false,   // Ending now may lose a find, a tip or a miss.
-  pub readonly notes_to_light: Size = 0,   // The newest find lights up a note at a time.
+  pub readonly is_unsaved: Bool = false,  // Ending now may lose a find, a tip or a miss.
+  pub readonly notes_to_light: Size = 0,  // The newest find lights up a note at a time.
 }
   claim lists_all(@sightings, @hunt.piece, @hunt.tune)
   claim @camera.is_within_piece()
+  claim if @page is :quit_question(behind) { behind is :hunt | :logbook(_) }
 
   // A saved hunt has to meet these, or it's taken for damaged.
   claim @hunt.piece == composer.compose(@piece_number).piece
@@ -156,7 +162,6 @@ pub fn App.act(edit self, action: Action) {
     :mark => @mark_note()
     :unmark => @mark = none
     :tip => @give_tip()
-    :help => @notice = :help
   }
 
   if action is :next_note | :previous_note | :voice_above | :voice_below | :mark | :tip {

@@ -64,3 +64,7 @@ fn draw_finds(edit frame: Frame, top: Int, rows: Size, hunt: Hunt, chosen: Size)
     }
   }
 }
+
+pub fn status_text(hunt: Hunt, chosen: Size) -> Text {
+  if hunt.finds.is_empty() { "No finds yet." } else { "Find {chosen + 1} of {hunt.finds.size}" }
+}

@@ -1,4 +1,4 @@
-// The line that tells the player where she is, or how her claim went.
+// The hunt's status line, which tells the player where she is, or how her claim went.
 import extra/tui { Frame }
 import ./app { App, Notice }
 import ./disguise
@@ -6,8 +6,6 @@ import ./hunt { Refusal }
 import ./palette { bright, ink }
 import ./piece { pitch_name, ticks_per_bar }
 import ./progress
-
-pub const quit_question = "Some or all of this hunt isn't saved. Press q again to quit."
 
 fn refusal_text(refusal: Refusal) -> Text {
   match refusal {
@@ -25,8 +23,6 @@ fn notice_text(notice: Notice, app: App, columns: Int) -> Text? {
       "Welcome back: {progress.summary(app)}.{reminder}"
     }
     :out_of_reach => "Can't reach your saved hunts. This new one may never be saved."
-    :help => "Press any key to go back."
-    :confirm_quit => quit_question
     :verdict(:found(find)) => {
       points = "+{app.hunt.points(find)} "
       points + disguise.name_within(find, columns - points.size)
@@ -41,12 +37,6 @@ fn notice_text(notice: Notice, app: App, columns: Int) -> Text? {
 }
 
 pub fn draw(edit frame: Frame, row: Int, app: App) {
-  if app.logbook_row is some(chosen) and app.notice != :confirm_quit {
-    count = app.hunt.finds.size
-    position = if count == 0 { "No finds yet." } else { "Find {chosen + 1} of {count}" }
-    return frame.put(0, row, position, ink(palette.text))
-  }
-
   if app.notice is some(notice) and notice_text(notice, app, frame.columns) is some(text) {
     style = if notice is :verdict(:found(_)) { bright(palette.gold) } else { ink(palette.text) }
     return frame.put(0, row, text, style)

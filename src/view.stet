@@ -1,7 +1,7 @@
 // What the screen shows, and what each key does.
 import extra/term_ui as ui
 import extra/tui { Frame, Key, Mods }
-import ./app { Action, App }
+import ./app { Action, App, Page }
 import ./cards
 import ./logbook
 import ./palette { ink }
@@ -20,6 +20,13 @@ const min_columns = cards.min_columns
 // The smallest screen is as wide as the proofs about the roll suppose.
 claim min_columns - roll_view.gutter >= roll.narrowest
 
+// What she sees. The page waits out of sight while the terminal is too small for it.
+type Screen = page(Page) | too_small
+
+fn screen_of(app: App, has_room: Bool) -> Screen {
+  if has_room { :page(app.page) } else { :too_small }
+}
+
 pub table action_for(key: Key) -> Action? {
   :right or :char('l')                   => :next_note
   :left or :char('h')                    => :previous_note
@@ -34,7 +41,6 @@ pub table action_for(key: Key) -> Action? {
   :char(' ') or :enter                   => :mark
   :escape or :backspace                  => :unmark
   :char('t')                             => :tip
-  :char('?')                             => :help
   else                                   => none
 }
 
@@ -48,6 +54,7 @@ fn action_with(key: Key, mods: Mods) -> Action? {
 
 pub const key_line = "←↑↓→ move  [] scroll  -+ zoom  space mark  t tip  f log  ? help  q quit"
 pub const logbook_key_line = "↑↓ choose  enter show it  esc or f go back  q quit"
+const quit_question = "Some or all of this hunt isn't saved. Press q again to quit."
 pub const lighting_beat = 70ms
 
 pub const help_lines = [
@@ -73,54 +80,64 @@ pub fn show(edit app: App, has_color: Bool, save: fn(Snapshot) -> Bool) {
   claim never uses ui.quit except [press_quit, save]
 
   ui.with_size((columns, rows) => {
-    if columns < min_columns or rows < min_rows {
-      if app.is_unsaved { ui.text(progress.not_saved) }
-      if app.notice == :confirm_quit { ui.text(status.quit_question) }
-      ui.text("Please enlarge the terminal to {min_columns} by {min_rows}, or press q to quit.")
-      if ui.is_pressed(:char('q')) { press_quit(edit app, save) }
-      return
-    }
-
+    has_room = columns >= min_columns and rows >= min_rows
     roll_columns = columns - roll_view.gutter
-    if roll_columns != app.camera.columns { app.resize(roll_columns) }
+    if has_room and roll_columns != app.camera.columns { app.resize(roll_columns) }
     ui.intercept_keys(event => {
       :key(key, mods) = event else return false
 
       // Ctrl-C, Ctrl-Z and Ctrl-L keep their usual meanings.
       if mods is :ctrl and key is :char('c' | 'z' | 'l') { return false }
-      press(edit app, key, mods, save)
+      press(edit app, has_room, key, mods, save)
       true
     })
 
-    ui.canvas((edit frame) => draw(edit frame, app, has_color))
+    match screen_of(app, has_room) {
+      :page(page) => ui.canvas((edit frame) => draw(edit frame, app, page, has_color))
+      :too_small => ask_for_room(app)
+    }
   })
 
   if app.notes_to_light > 0 and ui.every("lighting", lighting_beat) { app.light_next_note() }
 }
 
-fn press(edit app: App, key: Key, mods: Mods, save: fn(Snapshot) -> Bool) {
+fn press(edit app: App, has_room: Bool, key: Key, mods: Mods, save: fn(Snapshot) -> Bool) {
   claim app.hunt.keeps(old app.hunt)
 
   // A new find, tip or miss is saved before this returns, and so before it's drawn.
   claim if app.hunt != old app.hunt { App.save_with called }
 
   // A key that closes the help or takes q's question back does nothing else.
-  claim if old app.notice == :help
-      or (old app.notice == :confirm_quit and (key, mods) != (:char('q'), :plain)) {
-    app.notice is none
+  claim if has_room and page_closed_to(old app.page, key, mods) is some(behind) {
+    app.page == behind
+      and app.notice == old app.notice
       and app.snapshot() == (old app).snapshot()
-      and app.logbook_row == old app.logbook_row
       and app.is_unsaved == old app.is_unsaved
       and press_quit never called
   }
 
-  is_quit = key is :char('q') and mods is :plain
-  if app.notice == :help or (app.notice == :confirm_quit and not is_quit) {
-    app.dismiss_notice()
-  } else if is_quit {
-    press_quit(edit app, save)
-  } else if app.logbook_row is not none {
-    if mods is :plain { press_in_logbook(edit app, key) }
+  match screen_of(app, has_room) {
+    :page(:help) => app.close_page()  // Even q only closes it.
+    _ if key is :char('q') and mods is :plain => press_quit(edit app, save)
+    :page(:quit_question(_)) => app.close_page()
+    :page(:logbook(_)) => if mods is :plain { press_in_logbook(edit app, key) }
+    :page(:hunt) => press_in_hunt(edit app, key, mods, save)
+    :too_small => {}
+  }
+}
+
+// Returns the page that she goes back to, if this key closes the help or q's question.
+spec fn page_closed_to(page: Page, key: Key, mods: Mods) -> Page? {
+  match page {
+    :help => :hunt
+    :quit_question(behind) if (key, mods) != (:char('q'), :plain) => behind
+    else => none
+  }
+}
+
+fn press_in_hunt(edit app: App, key: Key, mods: Mods, save: fn(Snapshot) -> Bool) {
+  if key is :char('?') and mods is :plain {
+    app.open_help()
   } else if key is :char('f') and mods is :plain {
     app.open_logbook()
   } else if action_with(key, mods) is some(action) {
@@ -136,20 +153,20 @@ fn press(edit app: App, key: Key, mods: Mods, save: fn(Snapshot) -> Bool) {
 fn press_quit(edit app: App, save: fn(Snapshot) -> Bool) {
   // One q ends the game only if her hunt, as it is now, was saved after she pressed it.
   claim before ui.quit() {
-    old app.notice == :confirm_quit
+    old app.page is :quit_question(_)
       or (last App.save_with(saved, _) returned true and saved.hunt == old app.hunt)
   }
 
   // She's kept only by a first q whose save failed, and then she's warned and asked.
   claim ui.quit called
-    or (old app.notice != :confirm_quit
+    or (old app.page is not :quit_question(_)
       and last App.save_with returned false
       and app.is_unsaved
-      and app.notice == :confirm_quit)
+      and app.page is :quit_question(_))
 
   claim app.snapshot() == (old app).snapshot()
 
-  if app.notice == :confirm_quit or app.save_with(save) {
+  if app.page is :quit_question(_) or app.save_with(save) {
     ui.quit()
   } else {
     app.ask_before_quitting()
@@ -165,29 +182,35 @@ fn press_in_logbook(edit app: App, key: Key) {
     :up | :char('k') => app.choose_find(:back)
     :down | :char('j') => app.choose_find(:forward)
     :enter => app.revisit_chosen_find()
-    :escape | :char('f') => app.close_logbook()
+    :escape | :char('f') => app.close_page()
     else => {}
   }
 }
 
-fn draw(edit frame: Frame, app: App, has_color: Bool) {
+fn ask_for_room(app: App) {
+  if app.is_unsaved { ui.text(progress.not_saved) }
+  if app.page is :quit_question(_) { ui.text(quit_question) }
+  ui.text("Please enlarge the terminal to {min_columns} by {min_rows}, or press q to quit.")
+}
+
+fn draw(edit frame: Frame, app: App, page: Page, has_color: Bool) {
   for row in 0..frame.rows {
     frame.put(0, row, " ".repeat(frame.columns), ink(palette.text))
   }
 
-  status_row = frame.rows - 2
-  if app.notice == :help {
-    draw_help(edit frame, app)
-  } else if app.logbook_row is some(chosen) {
-    progress.draw_title(edit frame, 0, app)
-    logbook.draw(edit frame, 2, status_row - 2, app, chosen)
-  } else {
-    draw_hunt(edit frame, app, has_color)
-  }
+  draw_page(edit frame, app, page, has_color)
+}
 
-  status.draw(edit frame, status_row, app)
-  keys = if app.logbook_row is none { key_line } else { logbook_key_line }
-  frame.put(0, frame.rows - 1, keys, ink(palette.quiet))
+fn draw_page(edit frame: Frame, app: App, page: Page, has_color: Bool) {
+  match page {
+    :hunt => draw_hunt(edit frame, app, has_color)
+    :help => draw_help(edit frame, app)
+    :logbook(chosen_row) => draw_logbook(edit frame, app, chosen_row)
+    :quit_question(behind) => {
+      draw_page(edit frame, app, behind, has_color)
+      draw_status(edit frame, quit_question)
+    }
+  }
 }
 
 fn draw_hunt(edit frame: Frame, app: App, has_color: Bool) {
@@ -202,10 +225,33 @@ fn draw_hunt(edit frame: Frame, app: App, has_color: Bool) {
   // Any rows that are left over list the finds.
   spare_rows = frame.rows - roll_top - roll_rows - rows_below_roll
   progress.draw_finds(edit frame, roll_top + roll_rows + 1, spare_rows, app)
+
+  status.draw(edit frame, status_row(frame), app)
+  draw_keys(edit frame, key_line)
 }
 
 fn draw_help(edit frame: Frame, app: App) {
   frame.put(2, 0, "Find the Hidden Tune", palette.bright(palette.gold))
   frame.append(progress.warning(app), palette.bright(palette.mark))
   for index, line in help_lines { frame.put(2, 1 + index, line, ink(palette.text)) }
+  draw_status(edit frame, "Press any key to go back.")
+  draw_keys(edit frame, key_line)
+}
+
+fn draw_logbook(edit frame: Frame, app: App, chosen_row: Size) {
+  progress.draw_title(edit frame, 0, app)
+  logbook.draw(edit frame, 2, status_row(frame) - 2, app, chosen_row)
+  draw_status(edit frame, logbook.status_text(app.hunt, chosen_row))
+  draw_keys(edit frame, logbook_key_line)
+}
+
+fn status_row(frame: Frame) -> Int { frame.rows - 2 }
+
+// It covers whatever was on that row.
+fn draw_status(edit frame: Frame, text: Str) {
+  frame.put(0, status_row(frame), text.pad_end(frame.columns), ink(palette.text))
+}
+
+fn draw_keys(edit frame: Frame, keys: Str) {
+  frame.put(0, frame.rows - 1, keys, ink(palette.quiet))
 }

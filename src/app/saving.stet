@@ -11,5 +11,5 @@ pub fn App.save_with(edit self, save: fn(Snapshot) -> Bool) -> Bool {
 // This follows a failed save, which may mean that what was saved earlier is gone too.
 pub fn App.ask_before_quitting(edit self) {
   @is_unsaved = true
-  @notice = :confirm_quit
+  @open_quit_question()
 }

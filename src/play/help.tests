@@ -3,6 +3,15 @@ import extra/tui { Key }
 import ../view
 import ./session { Game, screen_after }
 
+test "? opens the help, and keeps her place and her mark" {
+  var game = Game.new()
+  _ = game.press("]]]] l")
+  var expected = copy game.app
+  expected.open_help()
+  _ = game.press("?")
+  expect game.app == expected
+}
+
 test "the help fits the smallest screen, and the key that closes it does nothing else" {
   var game = Game.new((72, 16))
   screen = game.press("?").text()

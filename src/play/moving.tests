@@ -20,7 +20,6 @@ test "each key does what README.md's table says" {
     ([" ", "\r"][..], Action.mark),
     (["\x1b", "\x7f"][..], Action.unmark),
     (["t"][..], Action.tip),
-    (["?"][..], Action.help),
   )
 
   for key in keys {
