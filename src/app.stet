@@ -79,9 +79,9 @@ pub type App {
   }
 
   // Only a mark or a tip changes the hunt at all.
-  claim every method except [act, mark_note, give_tip] { @hunt == old @hunt }
-  claim every method except [act, mark_note, give_tip] { @mark == old @mark }
-  claim every method except [act, mark_note, give_tip, save_with, ask_before_quitting] {
+  claim every method except [act, act_and_save, mark_note, give_tip] { @hunt == old @hunt }
+  claim every method except [act, act_and_save, mark_note, give_tip] { @mark == old @mark }
+  claim every method except [act_and_save, save_to_quit, save_with] {
     @is_unsaved == old @is_unsaved
   }
 
@@ -144,8 +144,8 @@ pub fn App.act(edit self, action: Action) {
   claim if action is :to_start { @shows_start() and @shows_cursor() }
   claim if action is :to_end { @shows_end() and @shows_cursor() }
 
-  // Each new find, tip or miss is unsaved at first.
-  claim @is_unsaved == (old @is_unsaved or @hunt != old @hunt)
+  // This is how App.act_and_save tells that there's something new to save.
+  claim (@hunt.entry_count() > old @hunt.entry_count()) == (@hunt != old @hunt)
 
   @notice = none
   match action {

@@ -11,14 +11,6 @@ pub type Refusal =
 
 pub type Verdict = found(Sighting) | already_found(Sighting) | missed(Refusal, cost: Int)
 
-pub fn Verdict.changes_score(self) -> Bool {
-  match self {
-    :found(_) => true
-    :already_found(_) => false
-    :missed(_, cost) => cost > 0
-  }
-}
-
 pub type Hunt {
   pub readonly piece: Piece,
   pub readonly tune: Tune,
@@ -159,6 +151,9 @@ pub fn Hunt.tip_off(edit self, hidden: Sighting) {
     if had_earned(points, @finds, before) { had_earned(points, @finds, @tipped) }
   }
 }
+
+// Finds, tips and misses are only ever added, so this grows whenever the hunt changes.
+pub fn Hunt.entry_count(self) -> Int { @finds.size + @tipped.size + @misses.size }
 
 pub fn Hunt.has_found(self, notes: [Note]) -> Bool { @finds.any(find => find.notes == notes) }
 

@@ -53,6 +53,9 @@ spec fn was_no_link(path: Path) -> Bool {
 // How long the program has to finish after a signal such as SIGTERM.
 const time_to_stop = 5s
 
+// Why the latest save failed, if it did, is kept until it can be printed.
+data Game { app: App, save_failure: LogLine? = none }
+
 // Returns why it failed, if it did.
 fn try_save(folder: Path?, hunt: Snapshot) -> LogLine? {
   sitting.save(folder, hunt) catch e { return "hidden-tune: couldn't save the hunt: {e}" }
@@ -60,12 +63,15 @@ fn try_save(folder: Path?, hunt: Snapshot) -> LogLine? {
 }
 
 // Takes over the terminal, runs the view until it ends, and then puts the terminal back.
-fn run_on_screen(edit app: App, folder: Path?) -> ui.Ending {
+fn run_on_screen(edit game: Game, folder: Path?) -> ui.Ending {
   options = ui.Options { uses_mouse: false, uses_alt: false }
   has_color = terminal.palette(:output) is :ansi16 | :ansi256 | :true_color
   (ending, received) = terminal.full_screen(time_to_stop, screen => with ScreenIo = screen.io() {
-    ui.run(edit app, options, (edit draft, edit provider) => with ui.View = edit provider {
-      view.show(edit draft, has_color, hunt => try_save(folder, hunt) is none)
+    ui.run(edit game, options, (edit draft, edit provider) => with ui.View = edit provider {
+      view.show(edit draft.app, has_color, hunt => {
+        draft.save_failure = try_save(folder, hunt)
+        draft.save_failure is none
+      })
     })
   })
 
@@ -93,22 +99,22 @@ pub fn main() -> u8 {
 }
 
 fn play(folder: Path?, options: Options) -> u8 {
-  var app = sitting.begin(folder, options.piece, options.new) catch e {
+  app = sitting.begin(folder, options.piece, options.new) catch e {
     return io.report(1, "hidden-tune: {e}")
   }
 
-  ending = run_on_screen(edit app, folder) catch e {
+  var game = Game { app }
+  ending = run_on_screen(edit game, folder) catch e {
     return io.report(1, "hidden-tune: can't use the terminal: {e}")
   }
 
-  was_saved_by_q = ending is :quit and not app.is_unsaved
-
-  // This comes before the score, since a terminal that has closed can't be printed to.
-  failure = if was_saved_by_q { none } else { try_save(folder, app.snapshot()) }
-  Console.print(score_line(app))
-  if failure is some(reason) { Log.line(reason) }
+  // Unlike q, Ctrl-C and signals never reach the view. Their save comes before the score, since a
+  // terminal that has closed can't be printed to.
+  if ending is :interrupted { game.save_failure = try_save(folder, game.app.snapshot()) }
+  Console.print(score_line(game.app))
+  if game.save_failure is some(reason) { Log.line(reason) }
   match ending {
-    :quit => if failure is none { 0 } else { 1 }
+    :quit => if game.save_failure is none { 0 } else { 1 }
     :interrupted => 130  // as a shell reports Ctrl-C
   }
 }

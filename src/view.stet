@@ -141,21 +141,21 @@ fn press_in_hunt(edit app: App, key: Key, mods: Mods, save: fn(Snapshot) -> Bool
   } else if key is :char('f') and mods is :plain {
     app.open_logbook()
   } else if action_with(key, mods) is some(action) {
-    app.act(action)
-    has_new_score = app.notice is some(:verdict(verdict)) and verdict.changes_score()
-    if has_new_score or app.notice is some(:tip(_)) { _ = app.save_with(save) }
+    app.act_and_save(action, save)
   } else {
     app.dismiss_notice()
   }
 }
 
-// After a second q, main tries once more to save, since it can then say why that fails.
 fn press_quit(edit app: App, save: fn(Snapshot) -> Bool) {
   // One q ends the game only if her hunt, as it is now, was saved after she pressed it.
   claim before ui.quit() {
     old app.page is :quit_question(_)
       or (last App.save_with(saved, _) returned true and saved.hunt == old app.hunt)
   }
+
+  // A second q tries to save too.
+  claim before ui.quit() { App.save_with called }
 
   // She's kept only by a first q whose save failed, and then she's warned and asked.
   claim ui.quit called
@@ -166,11 +166,7 @@ fn press_quit(edit app: App, save: fn(Snapshot) -> Bool) {
 
   claim app.snapshot() == (old app).snapshot()
 
-  if app.page is :quit_question(_) or app.save_with(save) {
-    ui.quit()
-  } else {
-    app.ask_before_quitting()
-  }
+  if app.save_to_quit(save) { ui.quit() }
 }
 
 fn press_in_logbook(edit app: App, key: Key) {

@@ -7,7 +7,6 @@ fn App.mark_note(edit self) {
   claim @scores_as_told(old @hunt) and @hunt.tipped == old @hunt.tipped
   claim @has_judged(old @mark, old @cursor.note)
   claim @has_charged(old @hunt, old @mark, old @cursor.note)
-  claim @is_unsaved == (old @is_unsaved or @hunt != old @hunt)
   claim if old @mark is none { @mark == old @cursor.note } else { @mark is none }
 
   other_end = @mark.take() else {
@@ -20,7 +19,6 @@ fn App.mark_note(edit self) {
   // allow(slow-guard): It looks through two lanes, once for each claim.
   verdict = @hunt.judge(other_end, @cursor.note)
   if verdict is :found(_) { @notes_to_light = note_count }
-  if verdict.changes_score() { @is_unsaved = true }
   @notice = :verdict(verdict)
 }
 

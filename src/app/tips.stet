@@ -21,7 +21,6 @@ fn App.give_tip(edit self) {
     if @hunt.hides(found) and found.notes.has(@cursor.note) { nearest.notes.has(@cursor.note) }
   }
 
-  if not @hunt.tipped.has(nearest) { @is_unsaved = true }
   @hunt.tip_off(nearest)
   @show_sighting(nearest)
   @mark = none

@@ -27,7 +27,7 @@ test "each key does what README.md's table says" {
     var game = Game { ..Game.new(), can_save: false }
     _ = game.press("]]]] l")
     var expected = copy game.app
-    expected.act(action)
+    expected.act_and_save(action, _ => false)
     _ = game.press(key)
     expect game.app == expected
   }
