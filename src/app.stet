@@ -56,7 +56,7 @@ pub type App {
   pub readonly camera: Camera,
   pub readonly mark: Note? = none,  // one end of the passage that she's about to claim
   pub readonly page: Page = :hunt,
-  pub readonly notice: Notice? = :welcome,
+  pub readonly notice: Notice?,
   pub readonly is_unsaved: Bool = false,  // Ending now may lose a find, a tip or a miss.
   pub readonly notes_to_light: Size = 0,  // The newest find lights up a note at a time.
 }
@@ -86,7 +86,7 @@ pub type App {
   }
 
 // The same number always gives the same game.
-pub fn App.new(piece_number: u32) -> App {
+pub fn App.new(piece_number: u32, greeting: Notice = :welcome) -> App {
   composition = composer.compose(piece_number)
   opening = composition.planted[0].first()
   if not composition.piece.has(opening) { panic("the composer left out the opening") }
@@ -97,12 +97,8 @@ pub fn App.new(piece_number: u32) -> App {
     cursor: cursor.on(opening),
     own_voice: opening.voice,
     camera: Camera { zoom: :sixteenth, left: 0, columns: camera.min_columns },
+    notice: greeting,
   }
-}
-
-// The game couldn't look for a saved hunt, so there may be one that this can never replace.
-pub fn App.new_with_warning(piece_number: u32) -> App {
-  App { ..App.new(piece_number), notice: :out_of_reach }
 }
 
 pub fn App.act(edit self, action: Action) {

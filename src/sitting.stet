@@ -12,33 +12,41 @@ pub NoFolder is Shown {
   fn text(self) -> LogLine { "there's no home folder, so name a folder with --saves" }
 }
 
-// Visits these pieces' hunts, and passes over a damaged or linked one with a warning.
-pub fn each_hunt(folder: Path, piece_numbers: [u32], visit: fn(App)) {
-  for number in piece_numbers {
-    saved = saves.load(folder, number) catch e {
-      if e is io.Error(unusable) { fail unusable }
-      Log.line("hidden-tune: {e}")
-      continue
-    }
+// A blind choice was made without seeing all her hunts, so it may have missed the one to resume.
+data Choice { piece_number: u32, is_blind: Bool = false }
 
-    if saved is some(app) { visit(app) }
+// If her hunts are out of reach, there may be one that a new hunt can never replace.
+type Lookup = saved(App) | nothing_saved | out_of_reach
+
+// Resumes or begins the piece that she named, or else chooses one. If her hunts are out of reach,
+// she's warned and plays anyway.
+pub fn begin(folder: Path?, named: u32?, wants_new: Bool) -> App {
+  choice = named.map(piece_number => Choice { piece_number }) else choose_piece(folder, wants_new)
+  match open_hunt(folder, choice) {
+    :saved(app) => app
+    :nothing_saved => App.new(choice.piece_number)
+    :out_of_reach => App.new(choice.piece_number, greeting: :out_of_reach)
   }
 }
 
-// Returns the unfinished hunt that was saved last, or else a random piece that has nothing saved,
-// and whether it could look at every hunt.
-fn choose_piece(folder: Path, wants_new: Bool) -> (u32, Bool) {
-  saved = saves.last_saved_first(folder) catch _ { return (random_piece([]), false) }
+// Chooses the unfinished hunt that was saved last, or else a random piece that has nothing saved.
+fn choose_piece(folder: Path?, wants_new: Bool) -> Choice {
+  path = folder else return blind_choice([])
+  saved = saves.last_saved_first(path) catch _ { return blind_choice([]) }
 
   var unfinished = List<u32>()
-  each_hunt(folder, saved, app => if not app.is_complete() {
+  each_hunt(path, saved, app => if not app.is_complete() {
     unfinished.push(app.piece_number)
   }) catch _ {
-    return (random_piece(saved), false)
+    return blind_choice(saved)
   }
 
-  if not wants_new and unfinished.first() is some(number) { return (number, true) }
-  (random_piece(saved), true)
+  if not wants_new and unfinished.first() is some(piece_number) { return Choice { piece_number } }
+  Choice { piece_number: random_piece(saved) }
+}
+
+fn blind_choice(taken: [u32]) -> Choice {
+  Choice { piece_number: random_piece(taken), is_blind: true }
 }
 
 // It's short enough to remember, or to pass to a friend.
@@ -50,34 +58,39 @@ fn random_piece(taken: [u32]) -> u32 {
   number
 }
 
-// Resumes or begins the piece that she named, or else chooses one. If the folder is out of reach,
-// she's warned and plays anyway.
-pub fn begin(folder: Path?, named: u32?, wants_new: Bool) -> App {
-  path = folder else return App.new_with_warning(named else random_piece([]))
-  (piece_number, could_look) = if named is some(number) {
-    (number, true)
-  } else {
-    choose_piece(path, wants_new)
-  }
+// Locks the piece if it can, and looks for its hunt. It fails if that's damaged, is a link or is
+// open in another game.
+fn open_hunt(folder: Path?, choice: Choice) -> Lookup {
+  path = folder else return :out_of_reach
 
   // A folder that can't be changed may still have a hunt to resume.
-  prepare(path, piece_number) catch io.Error(_) {}
-  saved = saves.load(path, piece_number) catch io.Error(_) {
-    return App.new_with_warning(piece_number)
-  }
+  prepare(path, choice.piece_number) catch io.Error(_) {}
+  saved = saves.load(path, choice.piece_number) catch io.Error(_) { return :out_of_reach }
+  if saved is some(app) { return :saved(app) }
 
-  if saved is some(app) { return app }
-  if could_look and can_read(path) {
-    App.new(piece_number)
-  } else {
-    App.new_with_warning(piece_number)
-  }
+  // Finding no file isn't enough to say that nothing is saved. After a blind choice, her hunt may
+  // be another piece's. And a folder that couldn't be made, such as a link to a disk that's gone,
+  // has looked like an empty one to every step so far.
+  if choice.is_blind or not can_list(path) { :out_of_reach } else { :nothing_saved }
 }
 
-// This is false for a missing folder too, such as one that couldn't be made.
-fn can_read(folder: Path) -> Bool {
+// This is false for a missing folder too.
+fn can_list(folder: Path) -> Bool {
   _ = io.list_names(folder) catch _ { return false }
   true
+}
+
+// Visits these pieces' hunts, and passes over a damaged or linked one with a warning.
+pub fn each_hunt(folder: Path, piece_numbers: [u32], visit: fn(App)) {
+  for number in piece_numbers {
+    saved = saves.load(folder, number) catch e {
+      if e is io.Error(unusable) { fail unusable }
+      Log.line("hidden-tune: {e}")
+      continue
+    }
+
+    if saved is some(app) { visit(app) }
+  }
 }
 
 pub fn save(folder: Path?, hunt: Snapshot) {
