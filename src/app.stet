@@ -96,7 +96,7 @@ pub fn App.new(piece_number: u32, greeting: Notice = :welcome) -> App {
     hunt: Hunt.new(composition.piece, composition.tune),
     cursor: cursor.on(opening),
     own_voice: opening.voice,
-    camera: Camera { zoom: :sixteenth, left: 0, columns: camera.min_columns },
+    camera: Camera { zoom: :sixteenth, left: 0, columns: camera.framing_columns },
     notice: greeting,
   }
 }
@@ -147,8 +147,8 @@ pub fn App.act(edit self, action: Action) {
   match action {
     :next_note => @step_to(@cursor.next(@hunt.piece, @camera))
     :previous_note => @step_to(@cursor.previous(@hunt.piece, @camera))
-    :voice_above => @step_to(@cursor.in_neighbor(@hunt.piece, 1))
-    :voice_below => @step_to(@cursor.in_neighbor(@hunt.piece, -1))
+    :voice_above => @step_to(@cursor.in_neighbor(@hunt.piece, :above))
+    :voice_below => @step_to(@cursor.in_neighbor(@hunt.piece, :below))
     :page_forward => @scroll(:forward)
     :page_back => @scroll(:back)
     :to_start => @jump_to_end(:back)

@@ -21,9 +21,9 @@ pub table Direction | sign: Int {
   forward           | 1
 }
 
-// Any sighting fits in this many columns with its notes distinct.
-pub const min_columns = 64
-pub type Columns = Int where it >= min_columns
+// Any sighting fits in this many columns with its notes distinct, so no camera is narrower.
+pub const framing_columns = 64
+pub type Columns = Int where it >= framing_columns
 
 // `left` is the number of columns of the piece that are off the screen to the left.
 pub data Camera { zoom: Zoom, left: Size, columns: Columns }
@@ -110,7 +110,7 @@ pub fn framing(from: Size, to: Size, columns: Columns) -> Camera {
     and result.column_of(to) <= columns
   claim result.zoom.ticks_per_column == 1 or to - from > 32 * result.zoom.ticks_per_column
 
-  zoom = Zoom.all.first_where(zoom => to - from <= min_columns * zoom.ticks_per_column)
+  zoom = Zoom.all.first_where(zoom => to - from <= framing_columns * zoom.ticks_per_column)
     else panic("the whole piece fits at the farthest zoom")
   width = to / zoom.ticks_per_column - from / zoom.ticks_per_column
   placing(from, (columns - width) / 2, zoom, columns)

@@ -5,7 +5,9 @@ import ./tune { Form, Tune, max_height, note_count, total_units }
 
 // A caption, and then two pitches in each row.
 pub const rows = 1 + (max_height + 1) / 2
-pub const min_columns = 4 * (total_units + 2)
+
+// Four cards, with a column for each unit and a margin on either side.
+pub const columns_needed = 4 * (total_units + 2)
 
 table caption(form: Form) -> Str {
   :upright              => "THE TUNE"

@@ -96,7 +96,8 @@ fn fill_voice(edit piece: Piece, voice: Voice, statements: [List<Note>], edit rn
     bars_at_pace = paces[bar..].find_where(other => other != pace) else (paces.size - bar)
     limit = min(next_fixed?.start else total_ticks, (bar + bars_at_pace) * ticks_per_bar)
 
-    // Only short rests, so that the cursor always has a note nearby.
+    // A rest that's chosen here lasts a bar at most. The voice is also silent wherever its
+    // neighbors leave it no room, which may be for several bars.
     is_rest = pace <= ticks_per_bar / 2 and rng.chance(rest_chance)
     units = if is_rest { 2 } else { note_units[rng.below(note_units.size)] }
     end = min(tick + units * pace, limit)

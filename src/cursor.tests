@@ -25,8 +25,8 @@ test "it keeps its place when it passes through a held note in another voice" {
   notes = melody(0, [14, 15, 16], [8, 8, 8])
   held = Note { voice: :tenor, pitch: 9, start: 0, length: 64 }
   piece = piece_of(notes + [held])
-  below = on(notes[2]).in_neighbor(piece, -1)
-  expect below.note == held and below.in_neighbor(piece, 1) == on(notes[2])
+  below = on(notes[2]).in_neighbor(piece, :below)
+  expect below.note == held and below.in_neighbor(piece, :above) == on(notes[2])
 }
 
 test "up close, it can reach every note of a piece" {

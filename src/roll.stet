@@ -42,8 +42,8 @@ pub fn best_view(found: Sighting, columns: Columns) -> Camera {
 // than this may push its first note off the smallest screen, or leave its last one unfinished.
 pub const max_walk_columns = 48
 
-// The width of the roll on the smallest screen.
-pub const narrowest = 69
+// This leaves out the pitch names. view.stet claims that the roll always has this much room.
+pub const columns_on_smallest_screen = 69
 
 pub fn suits_a_walk(zoom: Zoom, found: Sighting) -> Bool {
   2 * total_units * zoom.ticks_per_column
@@ -89,7 +89,7 @@ pub proof fn is_seen_whole_after_a_walk(
   at: Position,
 ) {
   require plays(found.notes, tune, found.form), suits_a_walk(before.zoom, found)
-  require before.columns >= narrowest, before.column_of(found.first().start) >= 0
+  require before.columns >= columns_on_smallest_screen, before.column_of(found.first().start) >= 0
   require found.first().start <= tick < found.last().end()
 
   spec view = before.following(tick)

@@ -14,11 +14,11 @@ import ./status
 // Above the roll are the title, the cards and the ruler.
 pub const roll_top = 2 + cards.rows
 pub const rows_below_roll = 3
-const min_rows = roll_top + roll_view.min_rows + rows_below_roll
-const min_columns = cards.min_columns
+const min_screen_rows = roll_top + roll_view.min_rows + rows_below_roll
+const min_screen_columns = cards.columns_needed
 
 // The smallest screen is as wide as the proofs about the roll suppose.
-claim min_columns - roll_view.gutter >= roll.narrowest
+claim min_screen_columns - roll_view.gutter >= roll.columns_on_smallest_screen
 
 // What she sees. The page waits out of sight while the terminal is too small for it.
 type Screen = page(Page) | too_small
@@ -80,7 +80,7 @@ pub fn show(edit app: App, has_color: Bool, save: fn(Snapshot) -> Bool) {
   claim never uses ui.quit except [press_quit, save]
 
   ui.with_size((columns, rows) => {
-    has_room = columns >= min_columns and rows >= min_rows
+    has_room = columns >= min_screen_columns and rows >= min_screen_rows
     roll_columns = columns - roll_view.gutter
     if has_room and roll_columns != app.camera.columns { app.resize(roll_columns) }
     ui.intercept_keys(event => {
@@ -186,7 +186,9 @@ fn press_in_logbook(edit app: App, key: Key) {
 fn ask_for_room(app: App) {
   if app.is_unsaved { ui.text(progress.not_saved) }
   if app.page is :quit_question(_) { ui.text(quit_question) }
-  ui.text("Please enlarge the terminal to {min_columns} by {min_rows}, or press q to quit.")
+  ui.text(
+    "Please enlarge the terminal to {min_screen_columns} by {min_screen_rows}, or press q to quit."
+  )
 }
 
 fn draw(edit frame: Frame, app: App, page: Page, has_color: Bool) {

@@ -11,7 +11,7 @@ fn App.give_tip(edit self) {
   claim if @notice is some(:tip(shown)) { @camera == roll.best_view(shown, old @camera.columns) }
 
   hidden = @still_hidden()
-  nearest = hidden.min_by(found => distance(@cursor, found)) else {
+  nearest = hidden.min_by(found => tip_rank(@cursor, found)) else {
     @notice = :nothing_left
     return
   }
@@ -27,8 +27,9 @@ fn App.give_tip(edit self) {
   @notice = :tip(nearest)
 }
 
-// No sighting is nearer than one that has the cursor's own note.
-fn distance(cursor: Cursor, found: Sighting) -> (Bool, Int) {
+// A tip shows the lowest. Those that have the cursor's note come first, and then the nearest in
+// time.
+fn tip_rank(cursor: Cursor, found: Sighting) -> (Bool, Int) {
   (not found.notes.has(cursor.note), (found.notes[middle].start - cursor.tick).abs())
 }
 
