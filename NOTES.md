@@ -75,7 +75,7 @@
 - Every page says "Not saved" once a new find, a new tip, a miss's cost or q has failed to save, and until a save works. Taking q's question back doesn't clear it.
 - q saves first and asks if that fails, even with nothing new to save, in a finished hunt, in the logbook and on a screen that's too small.
 - The score is printed on the way out. Only then does standard error say why the last save failed, if it did, and a second q then exits with 1. Ctrl-C exits with 130 either way.
-- A save fails if the hunt's file has been damaged or made a link meanwhile, or holds a hunt that this game didn't grow from.
+- With no `--saves` and no home folder, every save fails. One also fails if the hunt's file has been damaged or made a link meanwhile, or holds a hunt that this game didn't grow from.
 - If a piece's lock file is a link, wherever it points, its hunt resumes but can't be saved until the link is removed.
 
 ### Damaged and older hunts

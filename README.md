@@ -1,20 +1,29 @@
 # Find the Hidden Tune
 
-A hunting game for the terminal. You're shown a tune of eight notes, and a piece of thousands of notes for four voices, drawn as colored bars by pitch and time. The tune hides in it at least 24 times: upside down, backward, quickened, stretched, and passed between voices. Mark a sighting's first and last notes, and it lights up and names its disguise.
+This is a hunting game for musicians, which runs in a terminal. You're shown a tune of eight notes, and a piece of thousands of notes for four voices, drawn as colored bars by pitch and time. The tune hides in it at least 24 times: upside down, backward, quickened, stretched, and passed between voices. Mark a sighting's first and last notes, and it lights up and names its disguise.
 
 Intervals are counted in scale steps, so a sighting may have a minor third where the tune has a major one.
 
 Quick versions show only up close. From farther away, short notes fade into a haze and the slow versions stand out, down to one that takes 128 bars in the bass.
 
-## Playing
+## A first hunt
+The game needs a terminal of at least 72 by 16, and looks best with 256 colors and 24 rows or more. Build it, and begin piece 105 with a new folder for its saved hunt:
 
     stet build
-    tmp/main              # the unfinished hunt that was saved last, or else a new piece
-    tmp/main --piece 7    # resume or begin this piece, which is the same every time
-    tmp/main --new        # a random piece that has nothing saved
-    tmp/main --list       # each saved hunt's score, last saved first
+    tmp/main --piece 105 --saves tmp/first-hunt
 
-It needs a terminal of at least 72 by 16, and looks best with 256 colors and 24 rows or more. The piece opens with the plain tune, so for a first find press Space, → seven times, and Space again.
+1. Every piece opens with the plain tune, and the cursor is on its first note. Press Space, → seven times, and Space again. The status line says "+10 plain, in the alto", and the title says "1 of 24 found, 10 points".
+2. Press t for a tip. The status line says "The cursor is in one: quickened ×2".
+3. Press ← four times to reach that sighting's first note, and then Space, → seven times, and Space. The status line says "+7 quickened ×2, in the soprano".
+4. Press q. The game saves your hunt and prints "Piece 105: 2 of 24 found, 17 points."
+
+## Playing
+There are four ways to run it:
+
+    tmp/main              # Resume the unfinished hunt that was saved last, or begin a new piece.
+    tmp/main --piece 7    # Resume or begin this piece, which has the same notes every time.
+    tmp/main --new        # Begin a random piece that has nothing saved.
+    tmp/main --list       # Print each saved hunt's score, last saved first.
 
 | Key | What it does |
 |-|-|
@@ -27,7 +36,7 @@ It needs a terminal of at least 72 by 16, and looks best with 256 colors and 24 
 | Esc or Backspace | Take the mark back |
 | t | Show the nearest hidden sighting, which halves its points |
 | f | Open the logbook |
-| ? | Help |
+| ? | Open the help |
 | q | Save and quit |
 
 If a scroll or a jump leaves your voice with no note on the screen, the cursor borrows another voice, which the status line names, until a later one brings yours back. An arrow key, a mark or a tip makes the cursor's voice your own.
@@ -52,43 +61,37 @@ A damaged hunt is named on standard error and never changed, so move its file aw
 A hunt's file can't be a symbolic link, wherever it points. The game treats one as it does a damaged hunt, and never changes it or its target. Put the file itself there, or link the whole folder, which works.
 
 ## What's proved
-The proofs don't rule out a crash. They cover what each action does and how the notes are laid out. Which key does which action, and what's then painted or printed, are only tested.
+These hold for every piece and whatever you do, as long as the game doesn't crash. They're about the game's state and where its notes are laid out.
 
-- **What counts.** If the two marked notes are the ends of a passage with the tune's intervals and proportional rhythm, in any of its four forms and in any voices, that passage counts, planted or not. Nothing else counts.
-- **The mark.** A first mark is on the cursor's note. It stays there until you mark again, take it back or get a tip, however you move, scroll or zoom.
-- **Paging.** With the cursor on the screen, at any zoom and width and in any voice, a scroll passes over no moment at which a note sounds. It moves the view the way you asked for as long as there's music beyond it, and by half a screen at most, unless that would show only silence. Then it stops at the first note past the silence. Home shows the start of bar 1 and End the end of the last bar, unless that screen would have no note.
-- **The cursor.** It's always on a note of the piece and within the width of the screen, even in a resumed hunt. A scroll, Home or End lands on a moment, and the note picked for the cursor is the nearest on the screen in your own voice, or else in any voice, the higher on a tie. Which moment that is, and which voice is your own, are only tested.
-- **Keeping finds.** No key, resize or timer loses a find or a miss that cost you, or changes the piece or the tune.
-- **The score.** No sighting scores twice. Your score is always your finds' points less what your misses cost, and is never below 0. Of all your actions, only a mark that makes a new find or a miss changes it. A find adds its points. Those are as given above, and are halved only if a tip showed you that sighting.
-- **Misses.** Marking two different notes is a miss exactly when they aren't the ends of a real sighting, so those never cost you anything. A miss costs 2 points, or all that you have if that's less, unless its pair has cost you before, in either order. Then it's free, so no pair costs you twice. A free miss isn't recorded.
-- **The disguise.** A find is taken to be upside down, backward or shared exactly when it is. The ratio by which it's stretched or quickened is true of each of its notes, and if it has none, each note is as long as written. Putting that into words is only tested.
-- **The total.** It has every sighting in the piece, each just once. The hunt is complete exactly when none is still hidden, which is just when your count reaches the total. Until then a tip always picks a hidden one. If the cursor is on a note of a hidden one, the tip picks one that has that note.
-- **Seeing a sighting whole.** Every sighting has a view with all eight notes within the width of the screen, each at least two columns wide, and a tip goes to that view. At any zoom, one note's solid bar never runs into another's. A short screen has rows for all eight notes while a tip or the logbook shows a sighting, and otherwise for the whole range of the cursor's voice.
-- **Seeing it with no tip.** Zoom until a sighting is 32 to 48 columns wide, with its start on the screen. As you step along it with the arrow keys, its start stays in view. When you reach its last note, all eight are within the width, each at least two columns wide, even on the smallest screen. That each planted tune has such a zoom, and that the keys reach its notes, is only tested.
-- **Coming back.** Once a hunt has a find or a tip, what the game keeps of it is enough to resume with the same finds, tips, misses, score, cursor, own voice, view and mark. Writing that to the file and reading it back are only tested. Whatever a file holds, a resumed hunt has only real sightings as finds, each once, no pair that cost twice, no charge for a real sighting's ends and no score below 0.
-- **Saving.** A new find, a new tip or a miss that costs you counts as unsaved at first, and the key that made it asks for a save. Unless its question is already showing, q asks for a save of your hunt as it is then, and quits exactly if that's reported to have worked. Otherwise it puts the question, and the hunt counts as unsaved. A second q quits. That a save which is reported to have worked has put your latest move in the file, that a second q tries again, that only a successful one clears "Not saved", and that the lock keeps a second game out are only tested.
-- **Taking q's question back.** A key that does so, or that closes the help, changes no find, tip, miss, mark or place, and doesn't open, close or move in the logbook, or quit.
-- **The logbook.** Nothing that you do in it changes your finds, tips, misses or mark. Its list has each find once, by where it starts, and showing one goes to the view that a tip would. The sightings that it counts are exactly the hidden ones, each taken to be plain, upside down, backward, stretched, quickened or shared exactly when it is. Adding them up, and the order on a tie, are only tested.
-- **Links.** The game opens or saves a hunt's file or its lock only after seeing that it isn't a link. What it says of a link, and that a linked folder works, are only tested.
-- **Listing.** The code that lists your hunts can only read files.
+- **What counts.** Marking the ends of any passage with the tune's intervals and proportional rhythm counts, in any of its four forms, planted or not. Nothing else counts. The disguise that the game works out for a find is the one that it has.
+- **The score.** Finds, tips and misses score as given above. No sighting scores twice, no pair of notes costs you twice, and no key loses a find.
+- **The total.** It has every sighting once. The hunt is finished just when none is hidden, and until then a tip picks a hidden one.
+- **Seeing a sighting.** Each one has a view with all eight notes distinct and within the screen's width. A tip and the logbook go to that view.
+- **Moving.** A scroll skips no music. The cursor is always on a note and within the screen's width, and moving it never moves your mark.
+- **Looking is free.** Using the logbook, closing the help and taking q's question back change no find, tip, miss or mark.
+- **Saving.** A new find, a new tip or a miss that costs you asks for a save, and so does quitting with q. One q quits only if that save is reported to have worked.
+- **Coming back.** Once a hunt has a find or a tip, what the game keeps is enough to resume it as it was. Whatever a file holds, only real sightings score, each once.
+- **Your files.** A hunt's file or its lock is opened only after it's been seen not to be a link, and `--list` changes no file.
 
 ## What's only tested
-- That the composer plants real sightings, of every kind and throughout the piece, and writes thousands of notes. This is tried on generated piece numbers.
-- That the zoom, move and scroll keys alone bring each planted tune whole onto the screen. A simulated player does so at 72 by 16 in generated pieces, and at five other sizes in one piece.
-- Painting. Sightings are read back from the screen in 256 colors, in 16 and under NO_COLOR, while they're hidden, marked, half lit and lit. A seam between two bars is tried in every shade.
-- The words that name a disguise, which are read back for every form and every speed that fits in a piece, and that they aren't cut short on a narrow screen.
-- The bar numbers on the ruler, which are read back at every zoom as it scrolls.
-- The count and the score as the title shows them, which are compared with a plain tally.
-- The cost in a miss's message, the sum in the logbook, and that a hunt which was saved before misses had a cost still opens.
-- The keys, the help, that a tip asked for between sightings shows the nearest, and the wrong note of a near miss.
-- That whatever the screen showed without "Not saved" outlasts a kill, a power cut or a failing disk, on a simulated machine, and so does a hunt that you left with one q. Kills, locks, links and a folder that comes and goes are also tried on the built program.
-- That the screen has mentioned any mark that's set, in this sitting. This is tried on generated keys and restarts.
-- Which hunt a start resumes, its warning if it can't look for one, the order of `--list`, and the messages and exit codes.
+- **The pieces.** Tests on generated piece numbers check that each has thousands of notes, with real sightings of every kind throughout.
+- **The keys.** Tests check which key does what, where a scroll lands, which voice is your own and that a tip shows the nearest sighting. A simulated player brings each planted tune whole onto the screen with no tip.
+- **The screen.** All that's painted or printed is only tested. Tests read back the notes in 256 colors, in 16 and under NO_COLOR, along with the ruler, the names of disguises, the score, the help, the logbook and the messages.
+- **The disk.** Tests check that a save reaches the file and is read back, and that whatever the screen showed without "Not saved" outlasts a kill, a power cut or a failing disk. They run on a simulated machine. Kills, locks, links and a folder that comes and goes are also tried on the built program.
+- **Starting and leaving.** Tests check which hunt a start resumes, its warnings, that a lock keeps a second game out, the order of `--list`, the save after Ctrl-C or a signal, and the exit codes.
 
 ## What's checked at run time
-That each of the composer's notes fits in the piece and covers no other, that the piece has its opening note, that a tune's two ends differ in pitch and in length, that both notes of a claim are in the piece, and that a scroll or a jump finds a note for the cursor.
+Every save first loads the piece's saved hunt, and refuses to replace it if it's damaged, or if that would lose a find, a tip, a miss or some of a find's points.
 
-Every save first loads the piece's saved hunt, and refuses to replace it if it's damaged, or if that would lose a find, a tip, a miss or some of a find's points. It's proved that no save skips that check. That it reads the right file, and notices one that's cut short or garbled, is only tested.
+The game also checks that each of the composer's notes fits in the piece and covers no other, that the piece has its opening note, that a tune's two ends differ in pitch and in length, that both notes of a claim are in the piece, and that a scroll or a jump finds a note for the cursor.
 
 ## The code
-The rules are in src/tune.stet, piece.stet, sighting.stet, disguise.stet, miss.stet and hunt.stet. planting.stet and composer.stet write a piece, and camera.stet and roll.stet lay it out. app.stet and cursor.stet have the player's state, and view.stet has the keys and the screen, whose parts most of the remaining files draw. snapshot.stet says what's kept of a hunt, saves.stet reads and writes the folder, piece_lock.stet keeps other games out, and sitting.stet uses those to begin and save a game. The folder saved/ records the layout of the files.
+The code is in src/, and saved/ records the layout of a hunt's file.
+
+- The rules are in tune.stet, piece.stet, sighting.stet, disguise.stet, miss.stet and hunt.stet.
+- planting.stet and composer.stet write a piece, and camera.stet and roll.stet lay it out.
+- app.stet and cursor.stet have the player's state. The folder app/ has a part for each thing that she does, and app/saving.stet decides when a key saves.
+- view.stet has the keys and the pages, whose parts most of the remaining files draw.
+- snapshot.stet says what's kept of a hunt, saves.stet reads and writes the folder, piece_lock.stet keeps other games out, and sitting.stet uses those to begin and save a game.
+
+A module's own tests are beside it. Tests that play the whole game are in src/play/, with a file for each subject, such as help.tests and quitting.tests, and their helpers in session.tests and machine.tests. The scripts in test/ run the built program. `stet prove` checks the proofs, and `stet test --scripts` runs all the tests.

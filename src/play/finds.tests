@@ -1,9 +1,11 @@
 // Marks, finds and tips.
 import extra/tui { Frame }
+import server/scenarios
 import ../helpers { find_after_tip, home, opening_find, reminder, right }
 import ../palette
 import ../screen_reader { roll_rows, status_line, title }
 import ../view
+import ./machine { on_a_machine, play }
 import ./session { Game, screen_after }
 
 // Returns the number of cells in the roll that are drawn in gold.
@@ -11,6 +13,16 @@ fn lit_cells(frame: Frame) -> Int {
   gold = tui.Color.numbered(palette.gold.bar)
   runs = roll_rows(frame).flat_map(row => row)
   runs.filter(run => run.style.color == gold).sum(run => run.text.char_count())
+}
+
+test "README.md's first hunt goes as it says" with scenarios {
+  on_a_machine(() => {
+    game = play("--piece 105 --saves tmp/first-hunt", opening_find, "+10 plain, in the alto")
+    expect game.shows("1 of 24 found, 10 points")
+    game.press("t", "The cursor is in one: quickened ×2")
+    game.press(find_after_tip, "+7 quickened ×2, in the soprano")
+    game.press("q", "Piece 105: 2 of 24 found, 17 points.")
+  })
 }
 
 test "Esc takes a mark back, and so does marking the same note" {
